@@ -1,0 +1,20 @@
+# Notes
+
+## Open questions about the spec
+- **Are the gantries' beams obstacles too?** The spec speaks only of two rectangular heads, so only
+  those are kept apart. If one beam can't pass the other, give the heads the depth of their beams.
+- **How fast do the heads move?** The spec gives a step grid and no speeds. Both heads keep to one
+  clock, and a step takes one tick, at a steady speed. Acceleration and timing error aren't modeled,
+  so the clearance has to allow for them.
+- **What does "neither head could finish" cover?** Taken literally, it leaves out the states in
+  which one head can finish, and then stands in the other's way. Those are lost too, so the chart
+  shows both kinds, with different marks.
+
+## Rules that must always hold
+1. The heads never come closer than the clearance, at a stop or at any instant of a move.
+2. Each head takes every step of its path, in order, and never goes back.
+3. No head pauses partway through a move that's marked continuous.
+4. No schedule on the step grid finishes sooner than the one I'm given.
+5. I'm told that there's no schedule only if there is none, and then the blocking moves are named.
+6. The chart marks a state as lost exactly when the heads can't both finish from it.
+7. If the heads wait where and as long as the list says, they follow that schedule.
