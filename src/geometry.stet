@@ -1,5 +1,6 @@
 // Decides exactly whether two moving rectangles keep their distance. All lengths are whole
 // micrometers, so nothing is rounded.
+part proofs/geometry
 
 // 100 m, which keeps the products below within an Int, and their squares within an i128.
 pub const max_length = 100_000_000
@@ -16,6 +17,36 @@ pub data Outline { width: Length, depth: Length }
 // points are the same if it stands still.
 pub data Sweep { outline: Outline, from: Point, to: Point }
 
+// The instant at which `elapsed` out of a tick's `parts` have gone by.
+pub spec data Instant { elapsed: Int, parts: Int }
+
+pub spec fn is_in_tick(instant: Instant) -> Bool {
+  instant.parts > 0 and 0 <= instant.elapsed <= instant.parts
+}
+
+// The rule of clearance. Every length is multiplied by twice the instant's parts, to keep it whole.
+pub spec fn is_clear_at(a: Sweep, b: Sweep, clearance: Int, instant: Instant) -> Bool {
+  apart_x = 2 * (between(a.from.x, a.to.x, instant) - between(b.from.x, b.to.x, instant))
+  apart_y = 2 * (between(a.from.y, a.to.y, instant) - between(b.from.y, b.to.y, instant))
+  gap_x = gap(apart_x, instant.parts * (a.outline.width + b.outline.width))
+  gap_y = gap(apart_y, instant.parts * (a.outline.depth + b.outline.depth))
+  squared(gap_x) + squared(gap_y) >= squared(instant.parts * 2 * clearance)
+}
+
+pub spec fn is_always_clear(a: Sweep, b: Sweep, clearance: Int) -> Bool {
+  opaque
+  every instant: Instant {
+    if is_in_tick(instant) { is_clear_at(a, b, clearance, instant) }
+  }
+}
+
+spec fn between(from: Int, to: Int, instant: Instant) -> Int {
+  instant.parts * from + instant.elapsed * (to - from)
+}
+
+spec fn gap(apart: Int, reach: Int) -> Int { max(max(apart, -apart) - reach, 0) }
+spec fn squared(n: Int) -> Int { n * n }
+
 // Seen from one head, the other's center moves along a line segment, and the heads touch when it
 // reaches a box around the origin. Lengths are doubled here, so that half of a size is whole.
 data Encounter { from: Vector, to: Vector, reach_x: Doubled, reach_y: Doubled, clearance: Doubled }
@@ -27,6 +58,8 @@ type Doubled = Int where 1 <= it <= 2 * max_length
 // Returns true if the heads are at least `clearance` apart, in a straight line from edge to edge,
 // at every instant of the tick.
 pub fn stay_clear(a: Sweep, b: Sweep, clearance: Length) -> Bool {
+  claim result == is_always_clear(a, b, clearance)
+
   encounter = Encounter {
     from: offset(a.from, b.from),
     to: offset(a.to, b.to),
@@ -35,19 +68,36 @@ pub fn stay_clear(a: Sweep, b: Sweep, clearance: Length) -> Bool {
     clearance: 2 * clearance,
   }
 
-  // The segment and the box are convex, so they are far enough apart exactly when a wide enough
-  // strip fits between them. The widest lies across the shortest line from one to the other, which
-  // either meets an end of the segment or is at right angles to it.
-  encounter.is_far_apart()
-    or encounter.is_separated(encounter.gap_to(encounter.from))
-    or encounter.is_separated(encounter.gap_to(encounter.to))
-    or encounter.is_separated(encounter.normal())
+  proof describes_the_heads(encounter, a, b, clearance)
+  encounter.is_clear()
+}
+
+// The segment and the box are convex, so they are far enough apart exactly when a wide enough strip
+// fits between them. The widest lies across the shortest line from one to the other, which either
+// meets an end of the segment or is at right angles to it.
+fn Encounter.is_clear(self) -> Bool {
+  claim result == always_misses(self)
+
+  if @is_far_apart() { return true }
+  from_gap = @gap_to(@from)
+  to_gap = @gap_to(@to)
+  normal = @normal()
+  if @is_separated(from_gap) or @is_separated(to_gap) or @is_separated(normal) { return true }
+  proof some_instant_is_too_close(self, from_gap, to_gap, normal)
+  false
 }
 
 fn offset(a: Point, b: Point) -> Vector { Vector { x: 2 * (a.x - b.x), y: 2 * (a.y - b.y) } }
 
 // A shortcut for the usual case, in which one axis alone keeps the heads apart.
 fn Encounter.is_far_apart(self) -> Bool {
+  claim if result { always_misses(self) } by {
+    one_axis_is_enough(self, 1, 0)
+    one_axis_is_enough(self, -1, 0)
+    one_axis_is_enough(self, 0, 1)
+    one_axis_is_enough(self, 0, -1)
+  }
+
   far_x = @reach_x + @clearance
   far_y = @reach_y + @clearance
   min(@from.x, @to.x) >= far_x
@@ -73,8 +123,15 @@ fn Encounter.normal(self) -> Vector {
 
 // Whether the whole segment is at least the clearance beyond the box, measured along `direction`.
 fn Encounter.is_separated(self, direction: Vector) -> Bool {
+  claim result == separates(self, direction.x, direction.y)
+  claim if result { always_misses(self) } by {
+    separation_is_enough(self, direction.x, direction.y)
+  }
+
   Vector { x, y } = direction
   nearest = min(x * @from.x + y * @from.y, x * @to.x + y * @to.y)
-  margin = nearest - x.abs() * @reach_x - y.abs() * @reach_y
-  margin > 0 and i128(margin) * margin >= i128(@clearance * @clearance) * (x * x + y * y)
+  width = nearest - x.abs() * @reach_x - y.abs() * @reach_y
+  prove x.abs() * @reach_x + y.abs() * @reach_y == reach(self, x, y)
+  prove width == min(margin(self, x, y, @from), margin(self, x, y, @to))
+  width > 0 and i128(width) * width >= i128(@clearance * @clearance) * (x * x + y * y)
 }

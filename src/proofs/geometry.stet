@@ -1,0 +1,268 @@
+// Why trying three directions decides the rule of clearance.
+part of geometry
+
+// Whether the point (x, y) is at least the clearance from the box, with both enlarged by `scale`.
+spec fn is_outside(e: Encounter, x: Int, y: Int, scale: Int) -> Bool {
+  squared(gap(x, scale * e.reach_x)) + squared(gap(y, scale * e.reach_y))
+    >= squared(scale * e.clearance)
+}
+
+spec fn misses_at(e: Encounter, at: Instant) -> Bool {
+  is_outside(e, between(e.from.x, e.to.x, at), between(e.from.y, e.to.y, at), at.parts)
+}
+
+spec fn always_misses(e: Encounter) -> Bool {
+  opaque
+  every at: Instant {
+    if is_in_tick(at) { misses_at(e, at) }
+  }
+}
+
+// How far the box reaches in the direction (x, y), times that direction's length.
+spec fn reach(e: Encounter, x: Int, y: Int) -> Int {
+  max(x, -x) * e.reach_x + max(y, -y) * e.reach_y
+}
+
+// How far a point is beyond the box in the direction (x, y), times that direction's length.
+spec fn margin(e: Encounter, x: Int, y: Int, point: Vector) -> Int {
+  x * point.x + y * point.y - reach(e, x, y)
+}
+
+spec fn is_wide_enough(e: Encounter, x: Int, y: Int, width: Int) -> Bool {
+  width > 0 and squared(width) >= squared(e.clearance) * (x * x + y * y)
+}
+
+spec fn separates(e: Encounter, x: Int, y: Int) -> Bool {
+  is_wide_enough(e, x, y, min(margin(e, x, y, e.from), margin(e, x, y, e.to)))
+}
+
+spec fn is_gap_to(e: Encounter, point: Vector, v: Vector) -> Bool {
+  v.x == point.x - max(min(point.x, e.reach_x), -e.reach_x)
+    and v.y == point.y - max(min(point.y, e.reach_y), -e.reach_y)
+}
+
+spec fn is_normal(e: Encounter, x: Int, y: Int) -> Bool {
+  along_x = e.to.x - e.from.x
+  along_y = e.to.y - e.from.y
+  ((x == -along_y and y == along_x) or (x == along_y and y == -along_x))
+    and x * e.from.x + y * e.from.y >= 0
+}
+
+proof fn describes_the_heads(e: Encounter, a: Sweep, b: Sweep, clearance: Int) {
+  require e.from.x == 2 * (a.from.x - b.from.x), e.from.y == 2 * (a.from.y - b.from.y)
+  require e.to.x == 2 * (a.to.x - b.to.x), e.to.y == 2 * (a.to.y - b.to.y)
+  require e.reach_x == a.outline.width + b.outline.width
+  require e.reach_y == a.outline.depth + b.outline.depth
+  require e.clearance == 2 * clearance
+  claim always_misses(e) == is_always_clear(a, b, clearance)
+
+  prove every at: Instant { misses_at(e, at) == is_clear_at(a, b, clearance, at) }
+}
+
+proof fn cauchy_schwarz(a: Int, b: Int, x: Int, y: Int) {
+  claim squared(a * x + b * y) <= (a * a + b * b) * (x * x + y * y)
+
+  prove (a * a + b * b) * (x * x + y * y) == squared(a * x + b * y) + squared(a * y - b * x)
+}
+
+proof fn gap_bounds_the_margin(direction: Int, at: Int, half: Int) {
+  claim direction * at - max(direction, -direction) * half
+    <= max(direction, -direction) * gap(at, half)
+}
+
+// A margin in any direction is at most the true distance.
+proof fn margin_is_enough(e: Encounter, x: Int, y: Int, width: Int, at: Instant) {
+  require at.parts > 0, is_wide_enough(e, x, y, width)
+  require between(margin(e, x, y, e.from), margin(e, x, y, e.to), at) >= at.parts * width
+  claim misses_at(e, at)
+
+  spec point_x = between(e.from.x, e.to.x, at)
+  spec point_y = between(e.from.y, e.to.y, at)
+  spec gap_x = gap(point_x, at.parts * e.reach_x)
+  spec gap_y = gap(point_y, at.parts * e.reach_y)
+  gap_bounds_the_margin(x, point_x, at.parts * e.reach_x)
+  gap_bounds_the_margin(y, point_y, at.parts * e.reach_y)
+  prove between(margin(e, x, y, e.from), margin(e, x, y, e.to), at)
+    == x * point_x + y * point_y - at.parts * reach(e, x, y)
+  prove at.parts * width <= max(x, -x) * gap_x + max(y, -y) * gap_y
+  distance_is_at_least(max(x, -x), max(y, -y), gap_x, gap_y, width, e.clearance, at.parts)
+}
+
+proof fn distance_is_at_least(a: Int, b: Int, x: Int, y: Int, width: Int, least: Int, scale: Int) {
+  require scale > 0, width > 0, scale * width <= a * x + b * y
+  require squared(width) >= squared(least) * (a * a + b * b)
+  claim squared(x) + squared(y) >= squared(scale * least)
+
+  cauchy_schwarz(a, b, x, y)
+  prove a * a + b * b > 0
+  squares_grow(scale * width, a * x + b * y)
+  mul_monotonic(squared(least) * (a * a + b * b), squared(width), squared(scale))
+  prove squared(scale * least) * (a * a + b * b) <= (x * x + y * y) * (a * a + b * b)
+  scaling_keeps_order(squared(scale * least), x * x + y * y, a * a + b * b)
+}
+
+proof fn squares_grow(a: Int, b: Int) {
+  require 0 <= a <= b
+  claim squared(a) <= squared(b)
+}
+
+proof fn between_is_above_the_lower(from: Int, to: Int, at: Instant) {
+  require is_in_tick(at)
+  claim between(from, to, at) >= at.parts * min(from, to)
+}
+
+// A strip that separates the segment's ends from the box separates all of it.
+proof fn separation_is_enough(e: Encounter, x: Int, y: Int) {
+  claim if separates(e, x, y) { always_misses(e) }
+
+  if not separates(e, x, y) { return }
+  prove every at: Instant {
+    if is_in_tick(at) { misses_at(e, at) }
+  } by {
+    between_is_above_the_lower(margin(e, x, y, e.from), margin(e, x, y, e.to), at)
+    margin_is_enough(e, x, y, min(margin(e, x, y, e.from), margin(e, x, y, e.to)), at)
+  }
+}
+
+proof fn one_axis_is_enough(e: Encounter, x: Int, y: Int) {
+  require x * x + y * y == 1
+  claim if min(margin(e, x, y, e.from), margin(e, x, y, e.to)) >= e.clearance { always_misses(e) }
+
+  spec width = min(margin(e, x, y, e.from), margin(e, x, y, e.to))
+  if width < e.clearance { return }
+  squares_grow(e.clearance, width)
+  prove separates(e, x, y)
+  separation_is_enough(e, x, y)
+}
+
+// The gap to a point that's clear gives that point a wide enough margin.
+proof fn own_gap_separates(e: Encounter, point: Vector, v: Vector) {
+  require is_gap_to(e, point, v), is_outside(e, point.x, point.y, 1)
+  claim is_wide_enough(e, v.x, v.y, margin(e, v.x, v.y, point))
+
+  prove v.x * point.x - max(v.x, -v.x) * e.reach_x == v.x * v.x
+  prove v.y * point.y - max(v.y, -v.y) * e.reach_y == v.y * v.y
+  prove squared(gap(point.x, e.reach_x)) == v.x * v.x
+  prove squared(gap(point.y, e.reach_y)) == v.y * v.y
+
+  mul_monotonic(squared(e.clearance), v.x * v.x + v.y * v.y, v.x * v.x + v.y * v.y)
+  prove margin(e, v.x, v.y, point) == v.x * v.x + v.y * v.y
+}
+
+// The instant, perhaps outside the tick, at which the segment's line is nearest to a point. The
+// point is (x, y) divided by `scale`.
+spec fn nearest_to(e: Encounter, x: Int, y: Int, scale: Int) -> Instant {
+  along_x = e.to.x - e.from.x
+  along_y = e.to.y - e.from.y
+  Instant {
+    elapsed: (x - scale * e.from.x) * along_x + (y - scale * e.from.y) * along_y,
+    parts: scale * (along_x * along_x + along_y * along_y),
+  }
+}
+
+// The instant at which the line is nearest to the box: beside the corner that points at it, or if
+// it crosses the box, where it crosses the diagonal to that corner.
+spec fn nearest_instant(e: Encounter, x: Int, y: Int) -> Instant {
+  corner_x = if x < 0 { -e.reach_x } else { Int(e.reach_x) }
+  corner_y = if y < 0 { -e.reach_y } else { Int(e.reach_y) }
+  line = x * e.from.x + y * e.from.y
+  if line > reach(e, x, y) {
+    nearest_to(e, corner_x, corner_y, 1)
+  } else {
+    nearest_to(e, line * corner_x, line * corner_y, reach(e, x, y))
+  }
+}
+
+proof fn nearest_is_along_the_normal(
+  e: Encounter,
+  x: Int,
+  y: Int,
+  to_x: Int,
+  to_y: Int,
+  scale: Int,
+) {
+  require is_normal(e, x, y)
+
+  spec at = nearest_to(e, to_x, to_y, scale)
+  spec excess = scale * (x * e.from.x + y * e.from.y) - (x * to_x + y * to_y)
+  claim at.parts == scale * (x * x + y * y)
+  claim between(e.from.x, e.to.x, at) == (x * x + y * y) * to_x + excess * x
+  claim between(e.from.y, e.to.y, at) == (x * x + y * y) * to_y + excess * y
+}
+
+proof fn gap_beside_a_corner(direction: Int, half: Int, scale: Int, excess: Int) {
+  require half > 0, scale > 0, excess > 0
+
+  spec corner = if direction < 0 { -half } else { half }
+  claim squared(gap(scale * corner + excess * direction, scale * half))
+    == squared(excess * direction)
+}
+
+proof fn no_gap_inside(corner: Int, half: Int, share: Int, whole: Int, scale: Int) {
+  require corner == half or corner == -half, half > 0, 0 <= share <= whole, scale > 0
+  claim gap(scale * (share * corner), whole * scale * half) == 0
+
+  mul_monotonic(share, whole, scale * half)
+  mul_nonnegative(share, scale * half)
+}
+
+proof fn line_comes_too_close(e: Encounter, x: Int, y: Int) {
+  require is_normal(e, x, y), x != 0 or y != 0, not separates(e, x, y)
+
+  spec at = nearest_instant(e, x, y)
+  claim at.parts > 0 and not misses_at(e, at)
+
+  spec corner_x = if x < 0 { -e.reach_x } else { Int(e.reach_x) }
+  spec corner_y = if y < 0 { -e.reach_y } else { Int(e.reach_y) }
+  spec line = x * e.from.x + y * e.from.y
+  spec whole = reach(e, x, y)
+  spec norm = x * x + y * y
+  prove norm > 0 and whole > 0
+  prove x * corner_x + y * corner_y == whole
+  if line > whole {
+    nearest_is_along_the_normal(e, x, y, corner_x, corner_y, 1)
+    gap_beside_a_corner(x, e.reach_x, norm, line - whole)
+    gap_beside_a_corner(y, e.reach_y, norm, line - whole)
+    prove x * e.to.x + y * e.to.y == line
+    prove squared(line - whole) < squared(e.clearance) * norm
+    scaling_keeps_order(squared(line - whole), squared(e.clearance) * norm, norm)
+    prove squared((line - whole) * x) + squared((line - whole) * y) < squared(norm * e.clearance)
+  } else {
+    nearest_is_along_the_normal(e, x, y, line * corner_x, line * corner_y, whole)
+    prove whole * line - (x * (line * corner_x) + y * (line * corner_y)) == 0
+    no_gap_inside(corner_x, e.reach_x, line, whole, norm)
+    no_gap_inside(corner_y, e.reach_y, line, whole, norm)
+    prove between(e.from.x, e.to.x, at) == norm * (line * corner_x)
+    prove between(e.from.y, e.to.y, at) == norm * (line * corner_y)
+    prove at.parts * e.reach_x == whole * norm * e.reach_x
+    prove at.parts * e.reach_y == whole * norm * e.reach_y
+    prove gap(between(e.from.x, e.to.x, at), at.parts * e.reach_x) == 0
+    prove gap(between(e.from.y, e.to.y, at), at.parts * e.reach_y) == 0
+    prove at.parts > 0
+  }
+}
+
+// If both ends are clear and neither's gap separates, then the heads are closing in at the start
+// and drawing apart at the end. So the line's nearest instant lies between them.
+proof fn some_instant_is_too_close(e: Encounter, from_gap: Vector, to_gap: Vector, normal: Vector) {
+  require is_gap_to(e, e.from, from_gap), not separates(e, from_gap.x, from_gap.y)
+  require is_gap_to(e, e.to, to_gap), not separates(e, to_gap.x, to_gap.y)
+  require is_normal(e, normal.x, normal.y), not separates(e, normal.x, normal.y)
+  claim not always_misses(e)
+
+  if not misses_at(e, Instant { elapsed: 0, parts: 1 }) { return }
+  if not misses_at(e, Instant { elapsed: 1, parts: 1 }) { return }
+  own_gap_separates(e, e.from, from_gap)
+  own_gap_separates(e, e.to, to_gap)
+  spec from_width = margin(e, from_gap.x, from_gap.y, e.from)
+  spec to_width = margin(e, to_gap.x, to_gap.y, e.to)
+  prove margin(e, from_gap.x, from_gap.y, e.to) < from_width
+  prove margin(e, to_gap.x, to_gap.y, e.from) < to_width
+  prove normal.x != 0 or normal.y != 0
+
+  spec at = nearest_instant(e, normal.x, normal.y)
+  line_comes_too_close(e, normal.x, normal.y)
+  if at.elapsed < 0 { margin_is_enough(e, from_gap.x, from_gap.y, from_width, at) }
+  if at.elapsed > at.parts { margin_is_enough(e, to_gap.x, to_gap.y, to_width, at) }
+  prove is_in_tick(at)
+}
