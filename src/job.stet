@@ -1,0 +1,25 @@
+// What the operator asks for: two heads, their paths, and how far apart they have to stay.
+import ./geometry { Coordinate, Length, Outline, Point }
+
+pub data Job { clearance: Length, first: Head, second: Head }
+pub data Head { name: Text, outline: Outline, start: Point, moves: List<Move> }
+pub type Axis = x | y
+
+pub data Move {
+  axis: Axis,
+  target: Coordinate,
+  step: Length,  // the farthest that the head may go in one tick
+  is_continuous: Bool = false,
+  label: Text = "",
+  line_number: Int = 0,
+}
+
+// People read and write millimeters. Its units are the micrometers that the program counts in.
+pub type Millimeters = Decimal(3)
+
+pub fn in_millimeters(micrometers: Int) -> Text {
+  Millimeters.units(micrometers).text().without_trailing_zeros()
+}
+
+expect in_millimeters(-1500) == "-1.5"
+expect in_millimeters(100_000) == "100"

@@ -1,0 +1,93 @@
+const sample = """
+  # A "comment" may have quotes.
+  clearance 2.5
+  step 10
+
+  head left size 120 80 start -5 0.001  # So may "this
+    move x to 500
+    step 2
+    move y to 300 continuous "seam #2"  # the long one
+  head right size 1 2 start 3 4
+    move y to 0 "home"
+  """
+
+test "reads every part of a job" {
+  job = parse_job(sample)
+  expect job.clearance == 2500
+  expect job.first == Head {
+    name: "left",
+    outline: Outline { width: 120_000, depth: 80_000 },
+    start: Point { x: -5000, y: 1 },
+    moves: [
+      Move { axis: :x, target: 500_000, step: 10_000, line_number: 6 },
+      Move {
+        axis: :y,
+        target: 300_000,
+        step: 2000,
+        is_continuous: true,
+        label: "seam #2",
+        line_number: 8,
+      },
+    ],
+  }
+}
+
+test "one head's step doesn't carry over to the other" {
+  expect parse_job(sample).second.moves
+    == [Move { axis: :y, target: 0, step: 10_000, label: "home", line_number: 10 }]
+}
+
+test "a file from Windows reads the same" {
+  expect parse_job("\u{feff}" + sample.replace("\n", "\r\n")) == parse_job(sample)
+}
+
+fn complaint(text: Str) -> Text {
+  _ = parse_job(text) catch e { return "{e.line_number else 0}: {e.message}" }
+  "accepted"
+}
+
+const head_a = "head a size 1 1 start 0 0\n"
+const head_b = "head b size 1 1 start 9 9\n"
+
+test "a move that's nearly right is refused, and not guessed at" {
+  line = each("move x to 5 continous", "move z to 5", "move x 5", "move x to 5 y to 6", "move")
+  expect complaint("step 1\n{head_a}{line}")
+    == `3: expected move x|y to POSITION [continuous] ["LABEL"]`
+}
+
+test "numbers are checked" {
+  expect complaint("clearance 0") == "1: the clearance has to be from 0.001 to 100000 mm"
+  expect complaint("step -1") == "1: the step has to be from 0.001 to 100000 mm"
+  expect complaint("head a size 1 0 start 0 0") == "1: the depth has to be from 0.001 to 100000 mm"
+  expect complaint("head a size 1 1 start 100000.001 0")
+    == "1: a position has to be from -100000 to 100000 mm"
+  word = each("1.0005", "ten", "1,5", "99999999999999999999")
+  expect complaint("step {word}")
+    == "1: expected millimeters with at most three decimal places, not {word}"
+}
+
+test "lines that are missing, repeated or out of place" {
+  expect complaint("") == "0: the job has no clearance line"
+  expect complaint("clearance 1\n{head_a}") == "0: the job needs two heads"
+  expect complaint("clearance 1\nclearance 2") == "2: the clearance is already set"
+  expect complaint(head_a + head_a) == "2: the heads need different names"
+  expect complaint(head_a + head_b + head_a) == "3: the job already has two heads"
+  expect complaint("move x to 1") == "1: a move needs a head line above it"
+  expect complaint("{head_a}step 1\n{head_b}move x to 1") == "4: a move needs a step line above it"
+  expect complaint("jog x") == "1: expected clearance, step, head or move, not jog"
+}
+
+test "labels and names are checked" {
+  expect complaint(`move x to 1 "seam`) == "1: the label has no closing quote"
+  expect complaint(`move x to 1 "seam" continuous`) == "1: the label has to come last"
+  expect complaint(`step 1 "slow"`) == "1: only a move can have a label"
+  expect complaint("move x to 1 \"#\u{1b}\"") == "1: the label has a control character"
+  expect complaint("head \u{1b} size 1 1 start 0 0") == "1: the line has a control character"
+}
+
+test "a damaged job is read or refused, without a panic" (position: u16, new_byte: u8?) {
+  var bytes = copy sample.bytes
+  index = Int(position) % bytes.size
+  if new_byte is some(byte) { bytes[index] = byte } else { bytes.truncate(index) }
+  _ = complaint(bytes.utf8_lossy())
+}
