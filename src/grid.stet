@@ -1,0 +1,123 @@
+// The grid of joint positions, with the first head's progress across and the second's up, and the
+// rules for getting from one state to the next.
+import ./geometry { Length, Sweep, is_always_clear, stay_clear }
+import ./job { Job }
+import ./track { Track }
+
+pub data Grid { clearance: Length, first: Track, second: Track }
+
+// How many steps each head has taken.
+pub data State { first: Size, second: Size }
+
+pub const start = State { first: 0, second: 0 }
+
+// Which heads take a step in a tick. It never helps for both to wait.
+pub table Action | first: Size | second: Size {
+  both           | 1           | 1
+  first_only     | 1           | 0
+  second_only    | 0           | 1
+}
+
+pub fn Grid.new(job: Job) -> Grid {
+  Grid { clearance: job.clearance, first: Track.new(job.first), second: Track.new(job.second) }
+}
+
+pub fn Grid.goal(self) -> State {
+  State { first: @first.step_count(), second: @second.step_count() }
+}
+
+pub fn Grid.has(self, state: State) -> Bool {
+  state.first < @first.stops.size and state.second < @second.stops.size
+}
+
+pub fn State.after(self, action: Action) -> State {
+  State { first: @first + action.first, second: @second + action.second }
+}
+
+// Whether the heads keep their clearance while both stand at this state.
+pub fn Grid.is_clear(self, state: State) -> Bool {
+  require @has(state)
+  claim result == keeps_clearance(self, state, state)
+
+  @stays_clear(state, state)
+}
+
+// Whether both paths have room for the action, and it pauses no continuous move.
+pub fn Grid.can_try(self, state: State, action: Action) -> Bool {
+  require @has(state)
+
+  @has(state.after(action))
+    and (action.first == 1 or @first.stops[state.first].may_wait)
+    and (action.second == 1 or @second.stops[state.second].may_wait)
+}
+
+pub fn Grid.allows(self, state: State, action: Action) -> Bool {
+  require @has(state)
+  claim result == is_legal_tick(self, state, state.after(action))
+
+  @can_try(state, action) and @stays_clear(state, state.after(action))
+}
+
+// Whether one head has finished, and the other is somewhere that it may stop.
+pub fn Grid.is_one_finished(self, state: State) -> Bool {
+  require @has(state)
+
+  (state.first == @first.step_count() and @second.stops[state.second].may_wait)
+    or (state.second == @second.step_count() and @first.stops[state.first].may_wait)
+}
+
+fn Grid.stays_clear(self, from: State, to: State) -> Bool {
+  require @has(from), @has(to)
+  claim result == keeps_clearance(self, from, to)
+
+  stay_clear(
+    sweep(@first, from.first, to.first),
+    sweep(@second, from.second, to.second),
+    @clearance,
+  )
+}
+
+fn sweep(track: Track, from: Size, to: Size) -> Sweep {
+  require from < track.stops.size, to < track.stops.size
+
+  Sweep { outline: track.outline, from: track.stops[from].at, to: track.stops[to].at }
+}
+
+// The rest of this file states the rules that every schedule is judged by, apart from the code.
+
+pub spec fn keeps_clearance(grid: Grid, from: State, to: State) -> Bool {
+  opaque
+  (a, b) = (grid.first, grid.second)
+  max(from.first, to.first) < a.stops.size
+    and max(from.second, to.second) < b.stops.size
+    and is_always_clear(
+      Sweep { outline: a.outline, from: a.stops[from.first].at, to: a.stops[to.first].at },
+      Sweep { outline: b.outline, from: b.stops[from.second].at, to: b.stops[to.second].at },
+      grid.clearance,
+    )
+}
+
+// A head takes exactly its next step, or else waits where it may.
+pub spec fn advances_or_waits(track: Track, from: Size, to: Size) -> Bool {
+  to < track.stops.size and (to == from + 1 or (to == from and track.stops[from].may_wait))
+}
+
+pub spec fn is_legal_tick(grid: Grid, from: State, to: State) -> Bool {
+  advances_or_waits(grid.first, from.first, to.first)
+    and advances_or_waits(grid.second, from.second, to.second)
+    and keeps_clearance(grid, from, to)
+}
+
+// A route lists the state at each tick.
+pub spec fn is_legal_route(grid: Grid, route: [State]) -> Bool {
+  route.size > 0
+    and (every state in route { keeps_clearance(grid, state, state) })
+    and (every tick in 1..route.size { is_legal_tick(grid, route[tick - 1], route[tick]) })
+}
+
+pub spec fn is_way_to_finish(grid: Grid, from: State, route: [State]) -> Bool {
+  is_legal_route(grid, route)
+    and route[0] == from
+    and route[route.size - 1].first == grid.first.stops.size - 1
+    and route[route.size - 1].second == grid.second.stops.size - 1
+}

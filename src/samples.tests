@@ -1,0 +1,62 @@
+// Jobs that several modules' tests use.
+import random
+import ./geometry { Outline, Point }
+import ./job { Head, Job, Move }
+
+// The paths cross in the middle, so one head has to let the other by.
+pub const crossing = """
+  clearance 10
+  step 10
+  head a size 10 10 start 0 40
+    move x to 80 "across"
+  head b size 10 10 start 40 0
+    move y to 80
+  """
+
+// The heads would have to pass through each other.
+pub const head_on = """
+  clearance 10
+  step 10
+  head a size 10 10 start 0 0
+    move x to 60 continuous "cut"
+  head b size 10 10 start 60 0
+    move x to 0
+  """
+
+// The heads use one lane in opposite directions, and are stuck if both enter it.
+pub const one_lane = """
+  clearance 10
+  step 10
+  head a size 10 10 start 0 30
+    move y to 0
+    move x to 60
+    move y to 30
+  head b size 10 10 start 60 -30
+    move y to 0
+    move x to 0
+    move y to -30
+  """
+
+// A job on a table so small that the heads are often in each other's way.
+pub fn random_job(seed: Int) -> Job {
+  var rng = random.new(u64(seed))
+  first = random_head("a", edit rng)
+  second = random_head("b", edit rng)
+  Job { clearance: 1 + rng.below(4), first, second }
+}
+
+fn random_head(name: Str, edit rng: random.Rng) -> Head {
+  var moves = List<Move>()
+  for index in 0..rng.below(6) {
+    moves.push(Move {
+      axis: if rng.below(2) == 0 { :x } else { :y },
+      target: rng.below(20),
+      step: 1 + rng.below(6),
+      is_continuous: rng.below(3) == 0,
+      line_number: index + 1,
+    })
+  }
+
+  outline = Outline { width: 1 + rng.below(4), depth: 1 + rng.below(4) }
+  Head { name, outline, start: Point { x: rng.below(20), y: rng.below(20) }, moves }
+}
