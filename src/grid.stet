@@ -1,7 +1,7 @@
 // The grid of joint positions, with the first head's progress across and the second's up, and the
 // rules for getting from one state to the next.
 import ./geometry { Length, Sweep, is_always_clear, stay_clear }
-import ./job { Job }
+import ./job { Job, Side }
 import ./track { Track }
 
 pub data Grid { clearance: Length, first: Track, second: Track }
@@ -22,12 +22,20 @@ pub fn Grid.new(job: Job) -> Grid {
   Grid { clearance: job.clearance, first: Track.new(job.first), second: Track.new(job.second) }
 }
 
+pub fn Grid.track(self, side: Side) -> read Track {
+  if side == :first { @first } else { @second }
+}
+
 pub fn Grid.goal(self) -> State {
   State { first: @first.step_count(), second: @second.step_count() }
 }
 
 pub fn Grid.has(self, state: State) -> Bool {
   state.first < @first.stops.size and state.second < @second.stops.size
+}
+
+pub fn State.steps(self, side: Side) -> Size {
+  if side == :first { @first } else { @second }
 }
 
 pub fn State.after(self, action: Action) -> State {

@@ -4,6 +4,7 @@ import ./geometry { Coordinate, Length, Outline, Point }
 pub data Job { clearance: Length, first: Head, second: Head }
 pub data Head { name: Text, outline: Outline, start: Point, moves: List<Move> }
 pub type Axis = x | y
+pub type Side = first | second
 
 pub data Move {
   axis: Axis,
@@ -12,6 +13,10 @@ pub data Move {
   is_continuous: Bool = false,
   label: Text = "",
   line_number: Int = 0,
+}
+
+pub fn Job.head(self, side: Side) -> read Head {
+  if side == :first { @first } else { @second }
 }
 
 // People read and write millimeters. Its units are the micrometers that the program counts in.
