@@ -1,0 +1,52 @@
+// These tests run the real main on a simulated machine.
+import server/scenarios { CommandResult, run_command }
+import ./samples
+
+fn with_tool(scene: fn()) {
+  scenarios.run(main, autostart: false, files: [("crossing.job", samples.crossing)], scene)
+}
+
+test "prints the waiting points" with scenarios {
+  with_tool(() => {
+    result = run_command("crossing.job")
+    expect result.exit_code == 0
+    expect result.stdout.starts_with("""
+      Both heads finish in 12 ticks.
+        a: 8 steps, 0 waits, done at tick 8
+        b: 8 steps, 1 wait, done at tick 12
+
+      Waiting points:
+      Head  Step   X   Y  Stop at tick  Go at tick  Where
+      b        2  40  20             2           6  during move 1 (line 6)
+      """)
+    expect run_command("-", input: samples.crossing) == result
+  })
+}
+
+test "says when nobody waits" with scenarios {
+  with_tool(() => {
+    result = run_command("-", input: samples.crossing.replace("start 0 40", "start 0 400"))
+    expect result.exit_code == 0 and result.stdout.contains("\nNeither head has to wait.\n")
+  })
+}
+
+test "exits with 1 if there's no schedule" with scenarios {
+  with_tool(() => {
+    result = run_command("-", input: samples.head_on)
+    expect result.exit_code == 1
+    expect result.stdout.starts_with("No schedule exists on this step grid.\n")
+  })
+}
+
+fn refusal(message: Str) -> CommandResult {
+  CommandResult { exit_code: 2, stderr: "gantries: {message}\n" }
+}
+
+test "exits with 2 if the job can't be read" with scenarios {
+  with_tool(() => {
+    expect run_command("missing") == refusal(`"missing": no such file or folder`)
+    expect run_command("-", input: "\nstep") == refusal("line 2: expected step LENGTH")
+    expect run_command("-", input: "") == refusal("the job has no clearance line")
+    expect run_command("-", input: [0xff]) == refusal("the job isn't UTF-8 text")
+  })
+}

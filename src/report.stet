@@ -1,0 +1,55 @@
+// Words the result for the operator.
+import unicode
+import ./grid { Grid, State }
+import ./job { Head, Job, Side, in_millimeters }
+import ./track { Track }
+import ./waits { Wait, list_waits }
+
+pub fn describe_schedule(job: Job, grid: Grid, route: [State]) -> Text {
+  waits = list_waits(route)
+  var text = "Both heads finish in {(route.size - 1).with_noun("tick", "ticks")}.\n"
+  for side in Side.all {
+    steps = grid.track(side).step_count()
+    wait_count = waits.count(wait => wait.side == side)
+    finish =
+      route.find_where(state => state.steps(side) == steps) else panic("a route ends at the goal")
+    text.add("  {job.head(side).name}: {steps.with_noun("step", "steps")}, ")
+    text.add("{wait_count.with_noun("wait", "waits")}, done at tick {finish.with_commas()}\n")
+  }
+
+  if waits.is_empty() { return text + "\nNeither head has to wait.\n" }
+  text + "\nWaiting points:\n" + wait_table(job, grid, waits)
+}
+
+fn wait_table(job: Job, grid: Grid, waits: [Wait]) -> Text {
+  var rows: List<List<Text>> = [["Head", "Step", "X", "Y", "Stop at tick", "Go at tick", "Where"]]
+  for wait in waits {
+    (head, track) = (job.head(wait.side), grid.track(wait.side))
+    at = track.stops[wait.steps].at
+    rows.push([
+      head.name,
+      "{wait.steps}",
+      in_millimeters(at.x),
+      in_millimeters(at.y),
+      "{wait.from}",
+      "{wait.until}",
+      place_in_path(head, track, wait.steps),
+    ])
+  }
+
+  unicode.format_table(rows, [:left, :right, :right, :right, :right, :right])
+}
+
+fn place_in_path(head: Head, track: Track, steps: Size) -> Text {
+  index = track.stops[steps].move
+  has_begun = steps > 0 and track.stops[steps - 1].move == index
+  "{if has_begun { "during" } else { "before" }} {name_move(head, index)}"
+}
+
+// As in: move 2 "seam" (line 8, continuous)
+fn name_move(head: Head, index: Size) -> Text {
+  move = head.moves[index]
+  label: Text = if move.label.is_empty() { "" } else { " \"{move.label}\"" }
+  mark = if move.is_continuous { ", continuous" } else { "" }
+  "move {index + 1}{label} (line {move.line_number}{mark})"
+}
