@@ -42,7 +42,7 @@ fn run(options: Options) -> u8 {
   route = quickest_route(chart, start)
   text: Text = match route {
     some(states) => report.describe_schedule(job, chart.grid, states)
-    none => "No schedule exists on this step grid.\n"
+    none => report.describe_blockage(job, chart.grid)
   }
 
   io.write_stdout(text) catch e {

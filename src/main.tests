@@ -30,11 +30,31 @@ test "says when nobody waits" with scenarios {
   })
 }
 
-test "exits with 1 if there's no schedule" with scenarios {
+test "exits with 1 if there's no schedule, and names the blocking moves" with scenarios {
   with_tool(() => {
     result = run_command("-", input: samples.head_on)
     expect result.exit_code == 1
-    expect result.stdout.starts_with("No schedule exists on this step grid.\n")
+    expect result.stdout.starts_with("""
+      No schedule exists on this step grid.
+
+      Blocking moves:
+        a move 1 "cut" (line 4, continuous) against b move 1 (line 6)
+
+      """)
+  })
+}
+
+test "says when the heads start or finish too close" with scenarios {
+  with_tool(() => {
+    job = "clearance 5\nstep 10\nhead a size 1 1 start 0 0\nhead b size 1 1 start 0 "
+    expect run_command("-", input: job + "2\nmove y to 50").stdout.contains("""
+      The heads are too close where they start.
+
+      Blocking moves:
+        a parked at its start against b move 1 (line 5)
+      """)
+    expect run_command("-", input: job + "50\nmove y to 2").stdout
+      .contains("\nThe heads are too close where they finish.\n")
   })
 }
 

@@ -1,6 +1,7 @@
 // Words the result for the operator.
 import unicode
-import ./grid { Grid, State }
+import ./blocking { blocking_moves }
+import ./grid { Grid, State, start }
 import ./job { Head, Job, Side, in_millimeters }
 import ./track { Track }
 import ./waits { Wait, list_waits }
@@ -44,6 +45,26 @@ fn place_in_path(head: Head, track: Track, steps: Size) -> Text {
   index = track.stops[steps].move
   has_begun = steps > 0 and track.stops[steps - 1].move == index
   "{if has_begun { "during" } else { "before" }} {name_move(head, index)}"
+}
+
+pub fn describe_blockage(job: Job, grid: Grid) -> Text {
+  var text = "No schedule exists on this step grid.\n"
+  if not grid.is_clear(start) { text.add("The heads are too close where they start.\n") }
+  if not grid.is_clear(grid.goal()) { text.add("The heads are too close where they finish.\n") }
+  text.add("\nBlocking moves:\n")
+  for conflict in blocking_moves(grid) {
+    first = name_blocker(job.first, conflict.first_move)
+    second = name_blocker(job.second, conflict.second_move)
+    text.add("  {first} against {second}\n")
+  }
+
+  text
+}
+
+fn name_blocker(head: Head, index: Size) -> Text {
+  if index < head.moves.size { return "{head.name} {name_move(head, index)}" }
+  if index == 0 { return "{head.name} parked at its start" }
+  "{head.name} parked after {name_move(head, index - 1)}"
 }
 
 // As in: move 2 "seam" (line 8, continuous)
