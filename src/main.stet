@@ -1,4 +1,4 @@
-// The command: reads a job, and prints its schedule.
+// The command: reads a job, and prints its schedule and its chart.
 import cli
 import io
 import system
@@ -8,6 +8,7 @@ import ./job { Job }
 import ./parser { parse_job }
 import ./report
 import ./route { quickest_route }
+import ./text_chart
 
 // Schedules the pauses that keep two heads apart on one table.
 data Options {
@@ -45,7 +46,7 @@ fn run(options: Options) -> u8 {
     none => report.describe_blockage(job, chart.grid)
   }
 
-  io.write_stdout(text) catch e {
+  io.write_stdout("{text}\n{text_chart.draw(job, chart, route)}") catch e {
     fail Failure { exit_code: output_lost, message: "the output is incomplete: {e}" }
   }
 

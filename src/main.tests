@@ -19,6 +19,7 @@ test "prints the waiting points" with scenarios {
       Head  Step   X   Y  Stop at tick  Go at tick  Where
       b        2  40  20             2           6  during move 1 (line 6)
       """)
+    expect result.stdout.contains("\n\nChart of steps taken, with a across and b up:\n")
     expect run_command("-", input: samples.crossing) == result
   })
 }
