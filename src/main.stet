@@ -8,14 +8,16 @@ import ./job { Job }
 import ./parser { parse_job }
 import ./report
 import ./route { quickest_route }
+import ./svg_chart
 import ./text_chart
 
 // Schedules the pauses that keep two heads apart on one table.
 data Options {
   job: cli.FileOrDash,  // the job file, or - for standard input
+  svg: cli.File?,       // also save the chart as a picture, with every state in it
 }
 
-Options is cli.Cli { job as "JOB" }
+Options is cli.Cli { job as "JOB", svg as "--svg FILE" }
 
 const scheduled: u8 = 0
 const blocked: u8 = 1
@@ -37,7 +39,19 @@ fn read_job(file: cli.FileOrDash) -> Job {
   }
 }
 
+fn refuse_to_overwrite_job(options: Options) {
+  (some(job_path), some(picture)) = (options.job.path(), options.svg) else return
+  is_same = io.is_same_file(job_path, picture.path()) catch e {
+    fail Failure { exit_code: bad_input, message: "{e}" }
+  }
+
+  if is_same {
+    fail Failure { exit_code: bad_input, message: "--svg would overwrite the job" }
+  }
+}
+
 fn run(options: Options) -> u8 {
+  refuse_to_overwrite_job(options)
   job = read_job(options.job)
   chart = Chart.new(Grid.new(job))
   route = quickest_route(chart, start)
@@ -48,6 +62,13 @@ fn run(options: Options) -> u8 {
 
   io.write_stdout("{text}\n{text_chart.draw(job, chart, route)}") catch e {
     fail Failure { exit_code: output_lost, message: "the output is incomplete: {e}" }
+  }
+
+  if options.svg is some(file) {
+    picture = svg_chart.draw(job, chart, route)
+    io.save_or_print(file.path(), add => add(picture)) catch e {
+      fail Failure { exit_code: output_lost, message: "the picture wasn't saved: {e}" }
+    }
   }
 
   if route is none { blocked } else { scheduled }

@@ -1,5 +1,5 @@
 // These tests run the real main on a simulated machine.
-import server/scenarios { CommandResult, run_command }
+import server/scenarios { CommandResult, read_file, run_command }
 import ./samples
 
 fn with_tool(scene: fn()) {
@@ -69,5 +69,24 @@ test "exits with 2 if the job can't be read" with scenarios {
     expect run_command("-", input: "\nstep") == refusal("line 2: expected step LENGTH")
     expect run_command("-", input: "") == refusal("the job has no clearance line")
     expect run_command("-", input: [0xff]) == refusal("the job isn't UTF-8 text")
+  })
+}
+
+test "--svg saves a picture, whether or not there's a schedule" with scenarios {
+  with_tool(() => {
+    expect run_command("crossing.job --svg out.svg") == run_command("crossing.job")
+    expect read_file("out.svg") is some(picture) and picture.contains("both finish in 12 ticks")
+    expect run_command("- --svg out.svg", input: samples.head_on).exit_code == 1
+    expect read_file("out.svg") is some(picture) and picture.contains("no schedule exists")
+  })
+}
+
+test "--svg never replaces the job, and says if it can't save" with scenarios {
+  with_tool(() => {
+    expect run_command("crossing.job --svg ./crossing.job")
+      == refusal("--svg would overwrite the job")
+    expect read_file("crossing.job") == samples.crossing
+    result = run_command("crossing.job --svg missing/out.svg")
+    expect result.exit_code == 3 and result.stderr.contains("the picture wasn't saved")
   })
 }

@@ -3,13 +3,13 @@ import ./chart { Outlook }
 
 // Where several share one place in a chart, the latest in this table is shown. So no lost state is
 // ever shown as safe.
-pub table Mark | symbol: Str | meaning: Str {
-  safe         | "."         | "both heads can finish"
-  collision    | "#"         | "too close"
-  one_stranded | "+"         | "only one head can finish"
-  deadlock     | "X"         | "deadlock: neither head can finish"
-  route        | "o"         | "the schedule"
-  wait         | "W"         | "a wait begins"
+pub table Mark | symbol: Str | color: Str | meaning: Str {
+  safe         | "."         | "#f1f5f9"  | "both heads can finish"
+  collision    | "#"         | "#475569"  | "too close"
+  one_stranded | "+"         | "#fcd34d"  | "only one head can finish"
+  deadlock     | "X"         | "#ef4444"  | "deadlock: neither head can finish"
+  route        | "o"         | "#1d4ed8"  | "the schedule"
+  wait         | "W"         | "#ffffff"  | "a wait begins"
 }
 
 pub table mark_for(outlook: Outlook) -> Mark {
