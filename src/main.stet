@@ -10,19 +10,30 @@ import ./report
 import ./route { quickest_route }
 import ./svg_chart
 import ./text_chart
+import ./track { count_steps }
 
 // Schedules the pauses that keep two heads apart on one table.
 data Options {
-  job: cli.FileOrDash,  // the job file, or - for standard input
-  svg: cli.File?,       // also save the chart as a picture, with every state in it
+  job: cli.FileOrDash,           // the job file, or - for standard input
+  svg: cli.File?,                // also save the chart as a picture, with every state in it
+  max_memory: Megabytes = 4000,  // refuse a grid that would need more than this
 }
 
-Options is cli.Cli { job as "JOB", svg as "--svg FILE" }
+// With this much, a schedule's ticks still fit the 32 bits that the chart keeps for them.
+type Megabytes = Int where 1 <= it <= 500_000
+
+Options is cli.Cli {
+  job as "JOB", svg as "--svg FILE", max_memory as "--max-memory MB"
+}
 
 const scheduled: u8 = 0
 const blocked: u8 = 1
 const bad_input: u8 = 2
 const output_lost: u8 = 3
+
+// Measured on large jobs, and rounded up.
+const bytes_per_state = 12
+const bytes_per_step = 128
 
 type Failure { exit_code: u8, message: Text }
 
@@ -50,9 +61,19 @@ fn refuse_to_overwrite_job(options: Options) {
   }
 }
 
+// The grid grows with the product of the paths, so a slip in a step's size could fill any machine.
+fn refuse_oversized_grid(job: Job, max_memory: Megabytes) {
+  (across, up) = (i128(count_steps(job.first)), i128(count_steps(job.second)))
+  bytes = (across + 1) * (up + 1) * bytes_per_state + (across + up) * bytes_per_step
+  if bytes <= max_memory * 1_000_000 { return }
+  need = "a grid of {across} by {up} steps needs about {(bytes + 999_999) / 1_000_000} MB"
+  fail Failure { exit_code: bad_input, message: "{need}: use larger steps, or raise --max-memory" }
+}
+
 fn run(options: Options) -> u8 {
   refuse_to_overwrite_job(options)
   job = read_job(options.job)
+  refuse_oversized_grid(job, options.max_memory)
   chart = Chart.new(Grid.new(job))
   route = quickest_route(chart, start)
   text: Text = match route {

@@ -90,3 +90,15 @@ test "--svg never replaces the job, and says if it can't save" with scenarios {
     expect result.exit_code == 3 and result.stderr.contains("the picture wasn't saved")
   })
 }
+
+test "a grid that would need too much memory is refused before it's built" with scenarios {
+  with_tool(() => {
+    advice = "use larger steps, or raise --max-memory"
+    expect run_command("-", input: samples.crossing.replace("step 10", "step 0.001"))
+      == refusal("a grid of 80000 by 80000 steps needs about 76823 MB: {advice}")
+    fine = samples.crossing.replace("step 10", "step 0.25")
+    expect run_command("- --max-memory 1", input: fine)
+      == refusal("a grid of 320 by 320 steps needs about 2 MB: {advice}")
+    expect run_command("- --max-memory 2", input: fine).exit_code == 0
+  })
+}
