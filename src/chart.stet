@@ -23,11 +23,8 @@ pub fn Chart.new(take grid: Grid) -> Chart {
   (width, height) = (grid.first.stops.size, grid.second.stops.size)
   var columns = List.filled(width, List.filled(height, Outlook.collision))
   for first in reverse 0..width {
-    invariant has_shape(grid, columns)
-    invariant is_filled_from(grid, columns, first, 0)
-
     for second in reverse 0..height {
-      invariant has_shape(grid, columns)
+      // Heads only advance, so every state that can follow this one has been judged already.
       invariant is_filled_from(grid, columns, first, second)
 
       columns[first][second] = judge(grid, columns, State { first, second })

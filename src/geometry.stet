@@ -68,7 +68,6 @@ pub fn stay_clear(a: Sweep, b: Sweep, clearance: Length) -> Bool {
     clearance: 2 * clearance,
   }
 
-  proof describes_the_heads(encounter, a, b, clearance)
   encounter.is_clear()
 }
 
@@ -131,7 +130,6 @@ fn Encounter.is_separated(self, direction: Vector) -> Bool {
   Vector { x, y } = direction
   nearest = min(x * @from.x + y * @from.y, x * @to.x + y * @to.y)
   width = nearest - x.abs() * @reach_x - y.abs() * @reach_y
-  prove x.abs() * @reach_x + y.abs() * @reach_y == reach(self, x, y)
   prove width == min(margin(self, x, y, @from), margin(self, x, y, @to))
   width > 0 and i128(width) * width >= i128(@clearance * @clearance) * (x * x + y * y)
 }

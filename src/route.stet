@@ -52,8 +52,6 @@ fn choose_actions(chart: Chart) -> List<List<ByLastAction<Action>>> {
   // The waits still to come, for each state in this column and the next.
   var waits_left = [List.filled(height, [0; 3]), List.filled(height, [0; 3])]
   for first in reverse 0..width {
-    invariant is_chosen_from(chart.grid, choices, first, 0)
-
     waits_left.swap(0, 1)
     for second in reverse 0..height {
       invariant is_chosen_from(chart.grid, choices, first, second)

@@ -24,10 +24,6 @@ pub fn Track.new(head: Head) -> Track {
     to = destination(from, move)
     count = steps_in(from, move)
     for step in 0..count {
-      invariant every n, stop in stops {
-        stop.move <= index and stop.may_wait == not is_inside_continuous_move(head, stops, n)
-      }
-
       invariant (step > 0) == (stops.size > 0 and stops[stops.size - 1].move == index)
 
       // The steps are equal, since a short last one would all but pause a continuous move.

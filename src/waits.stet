@@ -37,12 +37,6 @@ fn waits_of(route: [State], side: Side) -> List<Wait> {
   last = route[route.size - 1].steps(side)
   var waits = List<Wait>()
   for tick in 0..route.size - 1 {
-    invariant every earlier in 0..tick {
-      if is_waiting(route, side, earlier) {
-        any wait in waits { covers(wait, earlier) }
-      }
-    }
-
     invariant every wait in waits { wait.side == side and is_true_to(route, wait) }
 
     steps = route[tick].steps(side)

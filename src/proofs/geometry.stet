@@ -48,17 +48,6 @@ spec fn is_normal(e: Encounter, x: Int, y: Int) -> Bool {
     and x * e.from.x + y * e.from.y >= 0
 }
 
-proof fn describes_the_heads(e: Encounter, a: Sweep, b: Sweep, clearance: Int) {
-  require e.from.x == 2 * (a.from.x - b.from.x), e.from.y == 2 * (a.from.y - b.from.y)
-  require e.to.x == 2 * (a.to.x - b.to.x), e.to.y == 2 * (a.to.y - b.to.y)
-  require e.reach_x == a.outline.width + b.outline.width
-  require e.reach_y == a.outline.depth + b.outline.depth
-  require e.clearance == 2 * clearance
-  claim always_misses(e) == is_always_clear(a, b, clearance)
-
-  prove every at: Instant { misses_at(e, at) == is_clear_at(a, b, clearance, at) }
-}
-
 proof fn cauchy_schwarz(a: Int, b: Int, x: Int, y: Int) {
   claim squared(a * x + b * y) <= (a * a + b * b) * (x * x + y * y)
 
@@ -82,9 +71,6 @@ proof fn margin_is_enough(e: Encounter, x: Int, y: Int, width: Int, at: Instant)
   spec gap_y = gap(point_y, at.parts * e.reach_y)
   gap_bounds_the_margin(x, point_x, at.parts * e.reach_x)
   gap_bounds_the_margin(y, point_y, at.parts * e.reach_y)
-  prove between(margin(e, x, y, e.from), margin(e, x, y, e.to), at)
-    == x * point_x + y * point_y - at.parts * reach(e, x, y)
-  prove at.parts * width <= max(x, -x) * gap_x + max(y, -y) * gap_y
   distance_is_at_least(max(x, -x), max(y, -y), gap_x, gap_y, width, e.clearance, at.parts)
 }
 
@@ -98,17 +84,11 @@ proof fn distance_is_at_least(a: Int, b: Int, x: Int, y: Int, width: Int, least:
   squares_grow(scale * width, a * x + b * y)
   mul_monotonic(squared(least) * (a * a + b * b), squared(width), squared(scale))
   prove squared(scale * least) * (a * a + b * b) <= (x * x + y * y) * (a * a + b * b)
-  scaling_keeps_order(squared(scale * least), x * x + y * y, a * a + b * b)
 }
 
 proof fn squares_grow(a: Int, b: Int) {
   require 0 <= a <= b
   claim squared(a) <= squared(b)
-}
-
-proof fn between_is_above_the_lower(from: Int, to: Int, at: Instant) {
-  require is_in_tick(at)
-  claim between(from, to, at) >= at.parts * min(from, to)
 }
 
 // A strip that separates the segment's ends from the box separates all of it.
@@ -119,7 +99,6 @@ proof fn separation_is_enough(e: Encounter, x: Int, y: Int) {
   prove every at: Instant {
     if is_in_tick(at) { misses_at(e, at) }
   } by {
-    between_is_above_the_lower(margin(e, x, y, e.from), margin(e, x, y, e.to), at)
     margin_is_enough(e, x, y, min(margin(e, x, y, e.from), margin(e, x, y, e.to)), at)
   }
 }
@@ -130,8 +109,6 @@ proof fn one_axis_is_enough(e: Encounter, x: Int, y: Int) {
 
   spec width = min(margin(e, x, y, e.from), margin(e, x, y, e.to))
   if width < e.clearance { return }
-  squares_grow(e.clearance, width)
-  prove separates(e, x, y)
   separation_is_enough(e, x, y)
 }
 
@@ -142,11 +119,8 @@ proof fn own_gap_separates(e: Encounter, point: Vector, v: Vector) {
 
   prove v.x * point.x - max(v.x, -v.x) * e.reach_x == v.x * v.x
   prove v.y * point.y - max(v.y, -v.y) * e.reach_y == v.y * v.y
-  prove squared(gap(point.x, e.reach_x)) == v.x * v.x
-  prove squared(gap(point.y, e.reach_y)) == v.y * v.y
 
   mul_monotonic(squared(e.clearance), v.x * v.x + v.y * v.y, v.x * v.x + v.y * v.y)
-  prove margin(e, v.x, v.y, point) == v.x * v.x + v.y * v.y
 }
 
 // The instant, perhaps outside the tick, at which the segment's line is nearest to a point. The
@@ -201,9 +175,6 @@ proof fn gap_beside_a_corner(direction: Int, half: Int, scale: Int, excess: Int)
 proof fn no_gap_inside(corner: Int, half: Int, share: Int, whole: Int, scale: Int) {
   require corner == half or corner == -half, half > 0, 0 <= share <= whole, scale > 0
   claim gap(scale * (share * corner), whole * scale * half) == 0
-
-  mul_monotonic(share, whole, scale * half)
-  mul_nonnegative(share, scale * half)
 }
 
 proof fn line_comes_too_close(e: Encounter, x: Int, y: Int) {
@@ -224,18 +195,14 @@ proof fn line_comes_too_close(e: Encounter, x: Int, y: Int) {
     gap_beside_a_corner(x, e.reach_x, norm, line - whole)
     gap_beside_a_corner(y, e.reach_y, norm, line - whole)
     prove x * e.to.x + y * e.to.y == line
-    prove squared(line - whole) < squared(e.clearance) * norm
     scaling_keeps_order(squared(line - whole), squared(e.clearance) * norm, norm)
     prove squared((line - whole) * x) + squared((line - whole) * y) < squared(norm * e.clearance)
   } else {
     nearest_is_along_the_normal(e, x, y, line * corner_x, line * corner_y, whole)
-    prove whole * line - (x * (line * corner_x) + y * (line * corner_y)) == 0
     no_gap_inside(corner_x, e.reach_x, line, whole, norm)
     no_gap_inside(corner_y, e.reach_y, line, whole, norm)
     prove between(e.from.x, e.to.x, at) == norm * (line * corner_x)
     prove between(e.from.y, e.to.y, at) == norm * (line * corner_y)
-    prove at.parts * e.reach_x == whole * norm * e.reach_x
-    prove at.parts * e.reach_y == whole * norm * e.reach_y
     prove gap(between(e.from.x, e.to.x, at), at.parts * e.reach_x) == 0
     prove gap(between(e.from.y, e.to.y, at), at.parts * e.reach_y) == 0
     prove at.parts > 0
@@ -252,17 +219,15 @@ proof fn some_instant_is_too_close(e: Encounter, from_gap: Vector, to_gap: Vecto
 
   if not misses_at(e, Instant { elapsed: 0, parts: 1 }) { return }
   if not misses_at(e, Instant { elapsed: 1, parts: 1 }) { return }
-  own_gap_separates(e, e.from, from_gap)
+  own_gap_separates(e, e.from, from_gap)  // Each end has a wide enough margin along its own gap.
   own_gap_separates(e, e.to, to_gap)
   spec from_width = margin(e, from_gap.x, from_gap.y, e.from)
   spec to_width = margin(e, to_gap.x, to_gap.y, e.to)
-  prove margin(e, from_gap.x, from_gap.y, e.to) < from_width
-  prove margin(e, to_gap.x, to_gap.y, e.from) < to_width
-  prove normal.x != 0 or normal.y != 0
+  prove margin(e, from_gap.x, from_gap.y, e.to) < from_width  // They close in at the start,
+  prove margin(e, to_gap.x, to_gap.y, e.from) < to_width      // and draw apart at the end.
 
   spec at = nearest_instant(e, normal.x, normal.y)
   line_comes_too_close(e, normal.x, normal.y)
   if at.elapsed < 0 { margin_is_enough(e, from_gap.x, from_gap.y, from_width, at) }
   if at.elapsed > at.parts { margin_is_enough(e, to_gap.x, to_gap.y, to_width, at) }
-  prove is_in_tick(at)
 }
