@@ -18,3 +18,19 @@
 5. I'm told that there's no schedule only if there is none, and then the blocking moves are named.
 6. The chart marks a state as lost exactly when the heads can't both finish from it.
 7. If the heads wait where and as long as the list says, they follow that schedule.
+
+## Other rules that a user would notice
+- "Quickest" means the tick at which the later head finishes. Ties go to the fewest waits, and then to
+  moving both heads, then the first, then the second, at the earliest tick where they differ.
+- Heads that are exactly the clearance apart are clear.
+- Steps are equal to within 0.001 mm, since their ends are rounded toward the start of the move.
+- A move to where the head already is takes no steps, and keeps its number. A head may have no moves.
+- A head may wait between two continuous moves. To forbid that along one line, make them one move.
+- A head only counts as able to finish if the other can then be somewhere that it may stop.
+- The blocking moves are one set that is enough to block the job, and there may be other such sets.
+  Mending them may uncover another blockage further on.
+- In that list, a head that stands between two moves is named by the move that it's about to make.
+- Where the terminal's chart is shrunk, a cell shows `.` only if all of its states are safe. The
+  schedule is drawn over whatever else is in its cells.
+- `--svg` replaces an existing file, unless that's the job file that was named. It's saved even if
+  there's no schedule.

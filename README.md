@@ -1,3 +1,97 @@
 # Two Gantries, One Table
 
-Schedules pauses for two machine heads that follow fixed paths over one table.
+`gantries` schedules the pauses that keep two machine heads apart as they follow fixed paths over one
+table. It prints the waiting points of the quickest schedule, or else the moves that block each other,
+and a chart of the states from which the heads can't finish.
+
+    stet build
+    tmp/main examples/panel.job --svg tmp/panel.svg
+
+That prints the following, and then the chart. `--svg` also saves the chart as a picture.
+
+    Both heads finish in 52 ticks.
+      router: 40 steps, 1 wait, done at tick 52
+      gluer: 32 steps, 0 waits, done at tick 32
+
+    Waiting points:
+    Head    Step    X    Y  Stop at tick  Go at tick  Where
+    router     8  300  400             8          20  during move 2 (line 7)
+
+The exit code is 0 for a schedule, 1 if there's none, 2 for a bad job or option, and 3 if output was
+lost. Pass `-` to read the job from standard input.
+
+## The job file
+
+    # A router and a glue gun work on the same panel. Lengths are in millimeters.
+    clearance 30
+    step 50
+
+    head router size 160 120 start 0 500
+      move x to 300
+      move y to 300
+      step 25
+      move x to 800 continuous "groove"
+      step 50
+      move y to 600
+      move x to 1000
+
+    head gluer size 100 100 start 1000 0
+      move x to 750
+      move y to 250
+      step 40
+      move x to 350 continuous "bead"
+      step 50
+      move y to 0
+      move x to 0
+
+| Line | Meaning |
+|-|-|
+| `clearance LENGTH` | The least distance between the heads, in a straight line from edge to edge. |
+| `head NAME size WIDTH DEPTH start X Y` | Begins one of the two heads. Positions are of its center. |
+| `move x\|y to POSITION [continuous] ["LABEL"]` | A head may wait before or after a continuous move, but not during it. |
+| `step LENGTH` | The farthest that a head goes in one tick. Above the heads it sets this for both. Under a head, it sets it for that head's later moves. |
+
+Numbers are millimeters, with up to three decimal places, and at most 100 m. Sizes, steps and the
+clearance have to be above zero.
+
+## Following a schedule
+Both heads start at tick 0, and keep to one clock. Each move is cut into the fewest equal steps that
+`step` allows, and a step takes one tick, at a steady speed. A head takes a step in every tick, unless
+the list has it waiting. A head that has finished stays where it is, and is still an obstacle.
+
+The schedule may pass at exactly the clearance, so a head has to be neither early nor late. Add the
+machine's timing and position error to the clearance.
+
+## The chart
+The first head's steps go across, and the second's go up.
+
+| Mark | The state |
+|-|-|
+| `.` | Both heads can still finish. |
+| `#` | The heads are too close. |
+| `X` | They're clear, but deadlocked: neither can finish. |
+| `+` | One head can finish, but not both. |
+| `o`, `W` | The schedule, and where a wait begins. |
+
+A large chart is shrunk to fit the terminal, and the picture has every state. Paths of 10,000 steps each
+take about 6 seconds and 800 MB. A job that may need more than 4,000 MB is refused, unless you raise
+`--max-memory MB`.
+
+## What's proved
+These hold on every run that gives an answer, for the steps that the paths were cut into.
+- The heads keep the clearance at every instant of the schedule, between steps too.
+- Each head takes every one of its steps in order, and never waits between two steps of a continuous move.
+- No schedule on the step grid is quicker, and none is found only if none exists.
+- The chart calls a state safe exactly when both heads can finish from it, and too close exactly when they
+  are. From a state that it calls a deadlock, neither head can finish.
+- The list of waits stops each head at exactly the ticks and steps where the schedule does.
+
+## What's only tested
+- Reading the job, cutting its moves into steps, and printing and drawing the results. One test runs the
+  heads from the printed table alone.
+- That no schedule as quick has fewer waits.
+- That one head really can finish from a state marked `+`.
+- That the named moves block the job by themselves, and that each pair is needed for that.
+
+The search is compared with a slow, separate model on thousands of random jobs. test/run.sh runs the built
+program on large grids, and slow/largest.sh on grids near the default memory limit.
