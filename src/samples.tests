@@ -1,6 +1,6 @@
 // Jobs that several modules' tests use.
 import random
-import ./geometry { Outline, Point }
+import ./geometry { Coordinate, Outline, Point }
 import ./job { Head, Job, Move }
 
 // The paths cross in the middle, so one head has to let the other by.
@@ -37,26 +37,32 @@ pub const one_lane = """
     move y to -30
   """
 
-// A job on a table so small that the heads are often in each other's way.
+// A job on a table so small that the heads are often in each other's way. The origin is in its
+// middle, so that half of the positions are negative.
 pub fn random_job(seed: Int) -> Job {
   var rng = random.new(u64(seed))
-  first = random_head("a", edit rng)
-  second = random_head("b", edit rng)
+  first = random_head("a", 2, edit rng)
+  second = random_head("b", 3 + 2 * first.moves.size, edit rng)
   Job { clearance: 1 + rng.below(4), first, second }
 }
 
-fn random_head(name: Str, edit rng: random.Rng) -> Head {
+// The line numbers are those of a file in which each move has a step line above it.
+fn random_head(name: Str, line_number: Int, edit rng: random.Rng) -> Head {
   var moves = List<Move>()
   for index in 0..rng.below(6) {
     moves.push(Move {
       axis: if rng.below(2) == 0 { :x } else { :y },
-      target: rng.below(20),
+      target: random_coordinate(edit rng),
       step: 1 + rng.below(6),
       is_continuous: rng.below(3) == 0,
-      line_number: index + 1,
+      label: if index % 2 == 1 { "seam {name}{index}" } else { "" },
+      line_number: line_number + 2 * (index + 1),
     })
   }
 
   outline = Outline { width: 1 + rng.below(4), depth: 1 + rng.below(4) }
-  Head { name, outline, start: Point { x: rng.below(20), y: rng.below(20) }, moves }
+  start = Point { x: random_coordinate(edit rng), y: random_coordinate(edit rng) }
+  Head { name, outline, start, moves }
 }
+
+fn random_coordinate(edit rng: random.Rng) -> Coordinate { rng.below(20) - 10 }
