@@ -66,3 +66,17 @@ fn random_head(name: Str, line_number: Int, edit rng: random.Rng) -> Head {
 }
 
 fn random_coordinate(edit rng: random.Rng) -> Coordinate { rng.below(20) - 10 }
+
+// The same job on a larger table. Its steps are as long as before, so there are more of them.
+pub fn enlarged(job: Job, scale: Int) -> Job {
+  var result = Job { ..job, clearance: job.clearance * scale }
+  enlarge(edit result.first, scale)
+  enlarge(edit result.second, scale)
+  result
+}
+
+fn enlarge(edit head: Head, scale: Int) {
+  head.outline = Outline { width: head.outline.width * scale, depth: head.outline.depth * scale }
+  head.start = Point { x: head.start.x * scale, y: head.start.y * scale }
+  for edit move in head.moves { move.target *= scale }
+}

@@ -1,3 +1,4 @@
+import ./chart { Outlook }
 import ./grid { Grid, start }
 import ./parser { parse_job }
 import ./route { quickest_route }
@@ -73,4 +74,104 @@ test "a large chart fits a terminal, and hides no lost state among safe ones" {
       if outlook == :deadlock { expect shown == :deadlock }
     }
   }
+}
+
+// What a printed chart says, to someone who goes by its labels and its note on shrinking.
+data Reading { across: Int, up: Int, cells: Map<State, Text> }
+
+fn read_chart(drawing: Str) -> Reading {
+  note = (drawing.cut_text("Each mark covers ").1 else "1 by 1").words().list()
+  (across, up) = (number(note[0]), number(note[2]))
+  lines = drawing.lines()
+  axis = lines.find_where(line => line.contains(" +-")) else panic("a chart has an axis")
+  left = (lines[axis].find('+') else panic("the axis has a corner")) + 1
+  cell_width = if lines[1][left..].has(' ') { 2 } else { 1 }
+  var cells = Map<State, Text>()
+  for line in lines[1..axis] {
+    expect line[left - 1] == '|' and line.size == lines[axis].size
+    for column, symbol in line[left..].replace(" ", "").char_list() {
+      cells[State { first: column * across, second: number(line[..left - 1].trim()) }] = "{symbol}"
+    }
+  }
+
+  // The rows go up the page, and each label below them begins under the column that it counts.
+  expect lines[1..axis].map(line => -number(line.words().list()[0])).is_sorted()
+  labels = lines[axis + 1]
+  for at in left..labels.size {
+    if labels[at] == ' ' or labels[at - 1] != ' ' { continue }
+    expect number(labels[at..].cut(' ').0) * cell_width == (at - left) * across
+  }
+
+  expect labels.words().count() == (lines[axis].size - left).ceil_div(10)
+  Reading { across, up, cells }
+}
+
+fn number(word: Str) -> Int { word.to_int() else panic("a label is a number") }
+
+table symbol_in_readme(outlook: Outlook) -> Str {
+  :both_finish(_) => "."
+  :collision      => "#"
+  :one_stranded   => "+"
+  :deadlock       => "X"
+}
+
+// Checks every cell of a job's chart against the states that the labels say it covers.
+fn check_printed_chart(job: Job) -> Reading {
+  chart = Chart.new(Grid.new(job))
+  (route, goal) = (quickest_route(chart, start), chart.grid.goal())
+  var marked = List<(State, Str)>()
+  for first in 0..=goal.first {
+    for second in 0..=goal.second {
+      state = State { first, second }
+      marked.push((state, symbol_in_readme(chart.outlook(state))))
+    }
+  }
+
+  if route is some(states) {
+    for state in states { marked.push((state, "o")) }
+    for wait in list_waits(states) { marked.push((states[wait.from], "W")) }
+  }
+
+  drawing = draw(job, chart, route)
+  reading = read_chart(drawing)
+  var expected = Map<State, Text>()
+  for (state, symbol) in marked {
+    corner = State {
+      first: state.first - state.first % reading.across,
+      second: state.second - state.second % reading.up,
+    }
+
+    edit shown = expected.get_or_insert(corner, symbol)
+    earlier_in_legend = ".#+XoW".cut_text(symbol).0
+    if earlier_in_legend.contains(shown) { shown = symbol }
+  }
+
+  expect reading.cells == expected
+  expect drawing.lines().all(line => line.size <= 80) and drawing.lines().size <= 45
+  reading
+}
+
+test "each cell of a printed chart shows the states that its labels say" {
+  var shrinkings = Set<(Bool, Bool)>(), symbols = Set<Text>()
+  for seed in 0..90 {
+    reading = check_printed_chart(samples.enlarged(samples.random_job(seed), [1, 4, 10][seed % 3]))
+    shrinkings.add((reading.across > 1, reading.up > 1))
+    symbols.extend(reading.cells.values())
+  }
+
+  expect shrinkings.size == 4 and symbols.size == 6
+}
+
+test "a chart is shrunk only when it has more than 70 columns or 35 rows" {
+  (columns, across) = each((1, 1), (35, 1), (36, 1), (70, 1), (71, 2), (140, 2), (141, 3))
+  (rows, up) = each((1, 1), (35, 1), (36, 2), (71, 3))
+  reading = check_printed_chart(parse_job("""
+    clearance 1
+    step 1
+    head a size 2 2 start 0 20
+      move x to {columns - 1}
+    head b size 2 2 start 20 0
+      move y to {rows - 1}
+    """))
+  expect (reading.across, reading.up) == (across, up)
 }
