@@ -41,7 +41,9 @@ pub fn draw(job: Job, chart: Chart, route: List<State>?) -> Text {
     </svg>
 
     """
-  picture.into_text()
+
+  // A name may hold these two characters, but XML forbids them even if they're escaped.
+  picture.into_text().replace("\u{fffe}", "\u{fffd}").replace("\u{ffff}", "\u{fffd}")
 }
 
 // One path for each kind of state, in a frame where a state is a unit square and y points up.

@@ -50,6 +50,12 @@ test "a head's name can't add markup" {
   expect picture.contains("&lt;a&gt;&amp;") and not picture.contains("<a>")
 }
 
+test "a head's name can't put a character in the picture that XML forbids" {
+  forbidden = each("\u{fffe}", "\u{ffff}")
+  picture = picture_of(samples.crossing.replace("head a", "head a{forbidden}"))
+  expect picture.contains("a\u{fffd} and b") and not picture.contains(forbidden)
+}
+
 // The tests below read the finished picture as a person would, by its legend and its axes.
 
 // A tag without its angle brackets, and the text that follows it.
