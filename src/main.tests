@@ -1,6 +1,9 @@
 // These tests run the real main on a simulated machine.
 import server/scenarios { CommandResult, read_file, run_command }
+import ./model { Model, ticks_from }
 import ./samples
+
+const panel_job: [u8] = embed "../examples/panel.job"
 
 fn with_tool(scene: fn()) {
   scenarios.run(main, autostart: false, files: [("crossing.job", samples.crossing)], scene)
@@ -56,6 +59,51 @@ test "says when the heads start or finish too close" with scenarios {
       """)
     expect run_command("-", input: job + "50\nmove y to 2").stdout
       .contains("\nThe heads are too close where they finish.\n")
+  })
+}
+
+test "the exit code, the report and both charts are all about the job that was read"
+    with scenarios {
+  with_tool(
+    () => for seed in 0..40 {
+      job = samples.random_job(seed)
+      (chart, model) = (Chart.new(Grid.new(job)), Model.new(job))
+      can_finish = ticks_from((0, 0), model.successors()).has(model.goal())
+        and not model.collides((0, 0), (0, 0))
+      route = quickest_route(chart, start)
+      words: Text = match route {
+        some(states) => report.describe_schedule(job, chart.grid, states)
+        none => report.describe_blockage(job, chart.grid)
+      }
+
+      expect run_command("- --svg out.svg", input: samples.job_text(job)) == CommandResult {
+        exit_code: if can_finish { 0 } else { 1 },
+        stdout: "{words}\n{text_chart.draw(job, chart, route)}",
+      }
+
+      expect read_file("out.svg") == svg_chart.draw(job, chart, route)
+    }
+  )
+}
+
+test "the example prints what README.md shows" with scenarios {
+  with_tool(() => {
+    expect run_command("-", input: panel_job).stdout.starts_with("""
+      Both heads finish in 52 ticks.
+        router: 40 steps, 1 wait, done at tick 52
+        gluer: 32 steps, 0 waits, done at tick 32
+
+      Waiting points:
+      Head    Step    X    Y  Stop at tick  Go at tick  Where
+      router     8  300  400             8          20  during move 2 (line 7)
+      """)
+  })
+}
+
+test "exits with 2 for a bad option, and prints no schedule" with scenarios {
+  with_tool(() => {
+    result = run_command(each("", "crossing.job --fast", "crossing.job --max-memory 0"))
+    expect result.exit_code == 2 and result.stdout == "" and result.stderr != ""
   })
 }
 

@@ -1,3 +1,5 @@
+import ./samples
+
 const sample = """
   # A "comment" may have quotes.
   clearance 2.5
@@ -30,6 +32,19 @@ test "reads every part of a job" {
       },
     ],
   }
+}
+
+test "a job that's written out reads back the same, up to the largest positions" {
+  scale = each(1, 1237, 10_000_000)
+  for seed in 0..300 {
+    job = samples.enlarged(samples.random_job(seed), scale)
+    expect parse_job(samples.job_text(job)) == job
+  }
+}
+
+test "a step holds for all of its head's later moves" {
+  job = parse_job(sample.replace("head right", "move x to 0\nhead right"))
+  expect job.first.moves.map(move => move.step) == [10_000, 2000, 2000]
 }
 
 test "one head's step doesn't carry over to the other" {

@@ -46,7 +46,7 @@ pub fn random_job(seed: Int) -> Job {
   Job { clearance: 1 + rng.below(4), first, second }
 }
 
-// The line numbers are those of a file in which each move has a step line above it.
+// The line numbers are those of `job_text`.
 fn random_head(name: Str, line_number: Int, edit rng: random.Rng) -> Head {
   var moves = List<Move>()
   for index in 0..rng.below(6) {
@@ -79,4 +79,27 @@ fn enlarge(edit head: Head, scale: Int) {
   head.outline = Outline { width: head.outline.width * scale, depth: head.outline.depth * scale }
   head.start = Point { x: head.start.x * scale, y: head.start.y * scale }
   for edit move in head.moves { move.target *= scale }
+}
+
+// Writes a job as a file, with a step line above each move.
+pub fn job_text(job: Job) -> Text {
+  var text = "clearance {millimeters(job.clearance)}\n"
+  for head in [job.first, job.second] {
+    size = "{millimeters(head.outline.width)} {millimeters(head.outline.depth)}"
+    start = "{millimeters(head.start.x)} {millimeters(head.start.y)}"
+    text.add("head {head.name} size {size} start {start}\n")
+    for move in head.moves {
+      text.add("step {millimeters(move.step)}\nmove {move.axis.name} to {millimeters(move.target)}")
+      if move.is_continuous { text.add(" continuous") }
+      if move.label != "" { text.add(" \"{move.label}\"") }
+      text.add("\n")
+    }
+  }
+
+  text
+}
+
+fn millimeters(micrometers: Int) -> Text {
+  sign = if micrometers < 0 { "-" } else { "" }
+  "{sign}{micrometers.abs() / 1000}.{(micrometers.abs() % 1000).zero_pad(3)}"
 }

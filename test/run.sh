@@ -25,6 +25,13 @@ expect_text out 'Both heads finish in 5,000 ticks.'
 expect_text out 'b: 3,000 steps, 1 wait, done at tick 5,000'
 expect_text lane.svg '</svg>'
 
+# A schedule that couldn't be printed mustn't look like a success.
+printf 'clearance 1\nhead a size 1 1 start 0 0\nhead b size 1 1 start 9 9\n' > parked.job
+code=0
+"$PROGRAM" parked.job > /dev/full 2> err || code=$?
+[ "$code" = 3 ] || { echo "expected exit code 3, but got $code"; exit 1; }
+expect_text err 'the output is incomplete'
+
 # The heads meet head on, in 600 moves each.
 {
   printf 'clearance 10\nstep 1\nhead a size 10 10 start 0 0\n'
