@@ -56,22 +56,32 @@ test "a fast head waits once for a slow one, and doesn't creep along behind it" 
   expect route.size - 1 == 40 and list_waits(route).size == 1
 }
 
-// Runs every schedule at once, a tick at a time, and returns the fewest waits among those that
-// finish first. Each is kept as its state, and which heads were waiting in the last tick.
-fn model_fewest_waits(model: Model) -> Int {
+// A schedule's number of waits, and then who moves in each tick: 0 for both heads, 1 for the first
+// and 2 for the second. Of two that are as quick, NOTES.md prefers the one that sorts first.
+type Rank = (Int, List<Int>)
+
+fn movers(from: Pair, to: Pair) -> Int {
+  if to.0 == from.0 { 2 } else if to.1 == from.1 { 1 } else { 0 }
+}
+
+// Runs every schedule at once, a tick at a time, and returns the best rank among those that finish
+// first. Each is kept as its state, and which heads were waiting in the last tick.
+fn model_best_rank(model: Model) -> Rank {
   (successors, goal) = (model.successors(), model.goal())
-  var schedules = Map.of_pairs([(((0, 0), false, false), 0)])
+  var schedules = Map<(Pair, Bool, Bool), Rank>()
+  schedules[((0, 0), false, false)] = (0, [])
   loop {
-    finished = schedules.filter_map((key, waits) => if key.0 == goal { waits } else { none })
-    if finished.min() is some(waits) { return waits }
-    var extended = Map<(Pair, Bool, Bool), Int>()
-    for (state, a_waited, b_waited), waits in schedules {
+    finished = schedules.filter_map((key, rank) => if key.0 == goal { rank } else { none })
+    if not finished.is_empty() { return finished.sorted()[0] }
+    var extended = Map<(Pair, Bool, Bool), Rank>()
+    for (state, a_waited, b_waited), (waits, ticks) in schedules {
       for next in successors[state] {
         a_waits = next.0 == state.0 and state.0 != goal.0
         b_waits = next.1 == state.1 and state.1 != goal.1
         total = waits + [a_waits and not a_waited, b_waits and not b_waited].count(is_new => is_new)
-        edit least = extended.get_or_insert((next, a_waits, b_waits), total)
-        least = min(least, total)
+        rank: Rank = (total, ticks + [movers(state, next)])
+        edit best = extended.get_or_insert((next, a_waits, b_waits), rank)
+        if rank < best { best = rank }
       }
     }
 
@@ -79,10 +89,12 @@ fn model_fewest_waits(model: Model) -> Int {
   }
 }
 
-test "no route that's as quick has fewer waits" {
+test "no route that's as quick has fewer waits, and a tie goes to moving early" {
   for seed in 0..2000 {
     job = samples.random_job(seed)
     route = route_for(job) else continue
-    expect list_waits(route).size == model_fewest_waits(Model.new(job))
+    pairs = route.map(state => (Int(state.first), Int(state.second)))
+    ticks = List.filled_by(pairs.size - 1, tick => movers(pairs[tick], pairs[tick + 1]))
+    expect (list_waits(route).size, ticks) == model_best_rank(Model.new(job))
   }
 }
