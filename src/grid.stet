@@ -2,7 +2,7 @@
 // rules for getting from one state to the next.
 import ./geometry { Length, Sweep, is_always_clear, stay_clear }
 import ./job { Job, Side }
-import ./track { Track }
+import ./track { Track, is_track_of }
 
 pub data Grid { clearance: Length, first: Track, second: Track }
 
@@ -19,6 +19,8 @@ pub table Action | first: Size | second: Size {
 }
 
 pub fn Grid.new(job: Job) -> Grid {
+  claim is_grid_of(job, result)
+
   Grid { clearance: job.clearance, first: Track.new(job.first), second: Track.new(job.second) }
 }
 
@@ -92,6 +94,12 @@ fn sweep(track: Track, from: Size, to: Size) -> Sweep {
 }
 
 // The rest of this file states the rules that every schedule is judged by, apart from the code.
+
+pub spec fn is_grid_of(job: Job, grid: Grid) -> Bool {
+  grid.clearance == job.clearance
+    and is_track_of(job.first, grid.first)
+    and is_track_of(job.second, grid.second)
+}
 
 pub spec fn keeps_clearance(grid: Grid, from: State, to: State) -> Bool {
   opaque

@@ -1,4 +1,6 @@
 // Cuts a head's path into steps, which are one axis of the grid.
+part proofs/track
+
 import ./geometry { Outline, Point }
 import ./job { Head, Move }
 
@@ -7,9 +9,12 @@ import ./job { Head, Move }
 pub data Stop { at: Point, move: Size, may_wait: Bool }
 
 // stops[n] is where the head is after n steps.
-pub data Track { outline: Outline, stops: List<Stop> } where stops.size > 0
+pub type Track { pub readonly outline: Outline, pub readonly stops: List<Stop> }
+  where stops.size > 0
 
 pub fn Track.new(head: Head) -> Track {
+  claim is_track_of(head, result)
+
   // A head may wait anywhere but between two steps of one continuous move.
   claim every n, stop in result.stops {
     stop.may_wait == not is_inside_continuous_move(head, result.stops, n)
@@ -21,10 +26,16 @@ pub fn Track.new(head: Head) -> Track {
       stop.move < index and stop.may_wait == not is_inside_continuous_move(head, stops, n)
     }
 
+    invariant from == position_before(head, index) and stops.size == steps_before(head, index)
+    invariant every n, stop in stops { is_stop_of(head, n, stop) }
+
     to = destination(from, move)
     count = steps_in(from, move)
+    prove to == position_before(head, index + 1) and count == steps_of(head, index)
     for step in 0..count {
       invariant (step > 0) == (stops.size > 0 and stops[stops.size - 1].move == index)
+      invariant stops.size == steps_before(head, index) + step
+      invariant every n, stop in stops { is_stop_of(head, n, stop) }
 
       // The steps are equal, since a short last one would all but pause a continuous move.
       at = Point {
@@ -53,8 +64,12 @@ pub fn Track.step_count(self) -> Size { @stops.size - 1 }
 
 // The number of steps in a head's track, found without building it.
 pub fn count_steps(head: Head) -> Int {
+  claim result == steps_before(head, head.moves.size)
+
   var total = 0, from = head.start
-  for move in head.moves {
+  for index, move in head.moves {
+    invariant from == position_before(head, index) and total == steps_before(head, index)
+
     total += steps_in(from, move)
     from = destination(from, move)
   }
@@ -72,4 +87,70 @@ fn destination(from: Point, move: Move) -> Point {
 fn steps_in(from: Point, move: Move) -> Int {
   to = destination(from, move)
   ((to.x - from.x).abs() + (to.y - from.y).abs()).ceil_div(move.step)
+}
+
+// The rest of this file says what a head's track is, apart from the code. proofs/track.stet shows
+// that such a track takes the head along its path.
+
+// Where a head is once it has made its first `index` moves.
+pub spec fn position_before(head: Head, index: Int) -> Point {
+  if not 0 < index <= head.moves.size { return head.start }
+  (move, from) = (head.moves[index - 1], position_before(head, index - 1))
+  Point {
+    x: if move.axis == :x { move.target } else { from.x },
+    y: if move.axis == :y { move.target } else { from.y },
+  }
+}
+
+pub spec fn distance(a: Point, b: Point) -> Int {
+  max(a.x - b.x, b.x - a.x) + max(a.y - b.y, b.y - a.y)
+}
+
+spec fn length_of(head: Head, index: Int) -> Int {
+  distance(position_before(head, index), position_before(head, index + 1))
+}
+
+// The fewest steps that can cover a move.
+spec fn steps_of(head: Head, index: Int) -> Int {
+  claim result >= 0
+  claim if head.moves.get(index) is some(move) {
+    (result - 1) * move.step < length_of(head, index) <= result * move.step
+  }
+
+  move = head.moves.get(index) else return 0
+  (length_of(head, index) + move.step - 1) / move.step
+}
+
+pub spec fn steps_before(head: Head, index: Int) -> Int {
+  claim result >= 0
+
+  if index <= 0 { 0 } else { steps_before(head, index - 1) + steps_of(head, index - 1) }
+}
+
+// Whether `at` is on the line from one point to another, which differ along one axis at most.
+pub spec fn is_between(from: Point, at: Point, to: Point) -> Bool {
+  distance(from, at) + distance(at, to) == distance(from, to)
+}
+
+// Whether this is where a head should be after n steps, if it has more to take. The steps of a move
+// are equal, and their ends are rounded toward its start.
+spec fn is_stop_of(head: Head, n: Int, stop: Stop) -> Bool {
+  move = head.moves.get(stop.move) else return false
+  (from, to) = (position_before(head, stop.move), position_before(head, stop.move + 1))
+  (taken, count) = (n - steps_before(head, stop.move), steps_of(head, stop.move))
+  0 <= taken < count
+    and is_between(from, stop.at, to)
+    and distance(from, stop.at) == length_of(head, stop.move) * taken / count
+    and stop.may_wait == (taken == 0 or not move.is_continuous)
+}
+
+pub spec fn is_track_of(head: Head, track: Track) -> Bool {
+  opaque
+  last = track.stops.size - 1
+  track.outline == head.outline
+    and last == steps_before(head, head.moves.size)
+    and (every n in 0..last { is_stop_of(head, n, track.stops[n]) })
+    and track.stops[last].at == position_before(head, head.moves.size)
+    and track.stops[last].move == head.moves.size
+    and track.stops[last].may_wait
 }

@@ -1,0 +1,70 @@
+// What a head's track means for the head, whatever the rule for cutting its moves into steps.
+part of track
+
+// The head is at its start, and then at each move's target, in order. The last is where it ends.
+pub proof fn no_target_is_missed(head: Head, track: Track, index: Int) {
+  require is_track_of(head, track), 0 <= index <= head.moves.size
+
+  spec n = steps_before(head, index)
+  claim n < track.stops.size and track.stops[n].at == position_before(head, index)
+  claim every later in index..=head.moves.size { n <= steps_before(head, later) }
+  claim if index == 0 { n == 0 and track.stops[n].at == head.start }
+  claim if index == head.moves.size { n == track.stops.size - 1 }
+
+  decreases head.moves.size - index
+
+  if index == head.moves.size { return }
+  no_target_is_missed(head, track, index + 1)
+  if steps_of(head, index) > 0 { stop_belongs_to(head, track, index, n) }
+}
+
+// Each step stays on its move's line, goes toward the target and not past it, and isn't too long.
+pub proof fn no_step_strays(head: Head, track: Track, n: Int) {
+  require is_track_of(head, track), 0 <= n < track.stops.size - 1
+
+  spec index = track.stops[n].move
+  spec here = track.stops[n].at
+  spec next = track.stops[n + 1].at
+  claim index < head.moves.size and index <= track.stops[n + 1].move
+  claim is_between(position_before(head, index), here, position_before(head, index + 1))
+  claim is_between(here, next, position_before(head, index + 1))
+  claim 1 <= distance(here, next) <= head.moves[index].step
+
+  // A head may wait anywhere on an ordinary move, but only at the very start of a continuous one.
+  claim track.stops[n].may_wait
+    == (not head.moves[index].is_continuous or here == position_before(head, index))
+
+  spec taken = n - steps_before(head, index)
+  spec count = steps_of(head, index)
+  prove is_stop_of(head, n, track.stops[n])
+  no_target_is_missed(head, track, index + 1)
+  if taken + 1 < count { stop_belongs_to(head, track, index, n + 1) }
+  shares_grow(length_of(head, index), count, head.moves[index].step, taken)
+  prove distance(position_before(head, index), next) == length_of(head, index) * (taken + 1) / count
+  if track.stops[n + 1].move < index { steps_add_up(head, track.stops[n + 1].move + 1, index) }
+}
+
+proof fn steps_add_up(head: Head, earlier: Int, later: Int) {
+  require earlier <= later
+  claim steps_before(head, earlier) <= steps_before(head, later)
+}
+
+proof fn stop_belongs_to(head: Head, track: Track, index: Int, n: Int) {
+  require is_track_of(head, track), 0 <= index < head.moves.size
+  require steps_before(head, index) <= n < steps_before(head, index + 1)
+  claim n < track.stops.size - 1 and track.stops[n].move == index
+  claim is_stop_of(head, n, track.stops[n])
+
+  steps_add_up(head, index + 1, head.moves.size)
+  spec move = track.stops[n].move
+  prove is_stop_of(head, n, track.stops[n])
+  if move < index { steps_add_up(head, move + 1, index) }
+  if move > index { steps_add_up(head, index + 1, move) }
+}
+
+proof fn shares_grow(length: Int, count: Int, step: Int, taken: Int) {
+  require step >= 1, 0 <= taken < count, (count - 1) * step < length <= count * step
+  claim 1 <= length * (taken + 1) / count - length * taken / count <= step
+  claim taken == 0 or length * taken / count > 0
+  claim length * (taken + 1) / count <= length
+}
