@@ -1,6 +1,6 @@
 // The grid of joint positions, with the first head's progress across and the second's up, and the
 // rules for getting from one state to the next.
-import ./geometry { Length, Sweep, is_always_clear, stay_clear }
+import ./geometry { Length, Sweep, is_always_clear, stay_clear, sweep_ends_clear }
 import ./job { Job, Side }
 import ./track { Track, is_track_of }
 
@@ -136,4 +136,23 @@ pub spec fn is_way_to_finish(grid: Grid, from: State, route: [State]) -> Bool {
     and route[0] == from
     and route[route.size - 1].first == grid.first.stops.size - 1
     and route[route.size - 1].second == grid.second.stops.size - 1
+}
+
+pub proof fn tick_ends_clear(grid: Grid, from: State, to: State) {
+  require keeps_clearance(grid, from, to)
+  claim keeps_clearance(grid, to, to)
+
+  spec a = Sweep {
+    outline: grid.first.outline,
+    from: grid.first.stops[from.first].at,
+    to: grid.first.stops[to.first].at,
+  }
+
+  spec b = Sweep {
+    outline: grid.second.outline,
+    from: grid.second.stops[from.second].at,
+    to: grid.second.stops[to.second].at,
+  }
+
+  sweep_ends_clear(a, b, grid.clearance)
 }

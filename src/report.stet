@@ -1,6 +1,7 @@
 // Words the result for the operator.
 import unicode
 import ./blocking { blocking_moves }
+import ./chart { fewest_ticks }
 import ./grid { Grid, State, start }
 import ./job { Head, Job, Side, in_millimeters }
 import ./track { Track }
@@ -48,6 +49,8 @@ fn place_in_path(head: Head, track: Track, steps: Size) -> Text {
 }
 
 pub fn describe_blockage(job: Job, grid: Grid) -> Text {
+  proved require fewest_ticks(grid, start) is none
+
   var text = "No schedule exists on this step grid.\n"
   if not grid.is_clear(start) { text.add("The heads are too close where they start.\n") }
   if not grid.is_clear(grid.goal()) { text.add("The heads are too close where they finish.\n") }

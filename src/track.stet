@@ -11,6 +11,10 @@ pub data Stop { at: Point, move: Size, may_wait: Bool }
 // stops[n] is where the head is after n steps.
 pub type Track { pub readonly outline: Outline, pub readonly stops: List<Stop> }
   where stops.size > 0
+  claim @stops[@stops.size - 1].may_wait
+  claim every later in 0..@stops.size {
+    every earlier in 0..later { @stops[earlier].move <= @stops[later].move }
+  }
 
 pub fn Track.new(head: Head) -> Track {
   claim is_track_of(head, result)

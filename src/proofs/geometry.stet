@@ -231,3 +231,17 @@ proof fn some_instant_is_too_close(e: Encounter, from_gap: Vector, to_gap: Vecto
   if at.elapsed < 0 { margin_is_enough(e, from_gap.x, from_gap.y, from_width, at) }
   if at.elapsed > at.parts { margin_is_enough(e, to_gap.x, to_gap.y, to_width, at) }
 }
+
+// Heads that stay clear throughout a tick are clear if they stand where it ends.
+pub proof fn sweep_ends_clear(a: Sweep, b: Sweep, clearance: Int) {
+  require is_always_clear(a, b, clearance)
+  claim is_always_clear(Sweep { ..a, from: a.to }, Sweep { ..b, from: b.to }, clearance)
+
+  prove every at: Instant {
+    if is_in_tick(at) {
+      is_clear_at(Sweep { ..a, from: a.to }, Sweep { ..b, from: b.to }, clearance, at)
+    }
+  } by {
+    prove is_clear_at(a, b, clearance, Instant { elapsed: at.parts, parts: at.parts })
+  }
+}
