@@ -19,6 +19,8 @@ type Reach { trials: List<List<u32>>, is_kept: List<Bool> }
 // Returns conflicts that together leave no schedule, and of which none could be left out.
 pub fn blocking_moves(grid: Grid) -> List<Conflict> {
   proved require fewest_ticks(grid, start) is none
+  claim terminates
+  claim never panics except [Reach.latest_trial]
   claim not result.is_empty()
   claim not can_finish(grid, :only(SpecSet.of(result)))
   claim every left_out in result {
@@ -80,7 +82,14 @@ fn Reach.new(grid: Grid) -> Reach {
   Reach { trials, is_kept: [false, true] }
 }
 
-fn Reach.has(self, state: State) -> Bool { @is_kept[@trials[state.first][state.second]] }
+fn Reach.has(self, state: State) -> Bool {
+  proved require 0 <= trial_at(self, state) < @is_kept.size
+
+  @is_kept[@trials[state.first][state.second]]
+}
+
+// There's a trial for each suspect, so it would take 2^32 - 1 of those to overflow this.
+fn Reach.latest_trial(self) -> u32 { u32(@is_kept.size - 1) }
 
 // Takes `lifted` out of the suspects, and lets the heads through it. Returns true, and undoes both,
 // if they then reach the goal.
@@ -195,6 +204,7 @@ fn Reach.spread(
 
   var pending: List<State> = [from]
   while pending.pop() is some(state) {
+    decreases count_unreached(self) + pending.size
     invariant is_ready(grid, self, obstacles) and only_adds(old self, self)
     invariant is_gathering or identical(suspects, old suspects)
     invariant every each in pending { is_reached(self, each) }
@@ -212,6 +222,7 @@ fn Reach.spread(
       invariant is_ready(grid, self, obstacles) and only_adds(before, self)
       invariant is_gathering or identical(suspects, old suspects)
       invariant includes(only(suspects), earlier)
+      invariant count_unreached(self) + pending.size == count_unreached(before) + waiting.size
       invariant every each in pending { is_reached(self, each) }
       invariant every each in waiting { pending.has(each) }
       invariant every each: State {
@@ -225,7 +236,7 @@ fn Reach.spread(
       next = state.after(action)
       if is_stopped(grid, state, action, edit suspects, is_gathering) or @has(next) { continue }
       proof one_more_tick(grid, obstacles, state, next)
-      @trials[next.first][next.second] = u32(@is_kept.size - 1)
+      @trials[next.first][next.second] = @latest_trial()
       pending.push(next)
     }
 

@@ -50,6 +50,11 @@ spec fn squared(n: Int) -> Int { n * n }
 // Seen from one head, the other's center moves along a line segment, and the heads touch when it
 // reaches a box around the origin. Lengths are doubled here, so that half of a size is whole.
 data Encounter { from: Vector, to: Vector, reach_x: Doubled, reach_y: Doubled, clearance: Doubled }
+  where is_offset(from) and is_offset(to)
+
+// Two heads are at most twice `max_length` apart on an axis. The step from one offset to another
+// may be twice that, which is why a Component is wider.
+fn is_offset(v: Vector) -> Bool { v.x.abs() <= 4 * max_length and v.y.abs() <= 4 * max_length }
 
 data Vector { x: Component, y: Component }
 type Component = Int where -8 * max_length <= it <= 8 * max_length
@@ -59,6 +64,7 @@ type Doubled = Int where 1 <= it <= 2 * max_length
 // at every instant of the tick.
 pub fn stay_clear(a: Sweep, b: Sweep, clearance: Length) -> Bool {
   claim result == is_always_clear(a, b, clearance)
+  claim never panics
 
   encounter = Encounter {
     from: offset(a.from, b.from),

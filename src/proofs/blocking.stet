@@ -40,6 +40,10 @@ spec fn is_reached(reach: Reach, state: State) -> Bool {
   0 <= trial_at(reach, state) < reach.is_kept.size and reach.is_kept[trial_at(reach, state)]
 }
 
+spec fn count_unreached(reach: Reach) -> Int {
+  reach.trials.sum(column => column.count(trial => reach.is_kept.get(trial) != true))
+}
+
 // The only change is that the latest trial has reached some new states.
 spec fn only_adds(before: Reach, after: Reach) -> Bool {
   after.is_kept == before.is_kept and every state: State {
