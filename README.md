@@ -69,9 +69,12 @@ The first head's steps go across, and the second's go up.
 |-|-|
 | `.` | Both heads can still finish. |
 | `#` | The heads are too close. |
-| `X` | They're clear, but deadlocked: neither can finish. |
-| `+` | One head can finish, but not both. |
+| `X` | They're clear, but deadlocked: neither can finish with the other somewhere that it may stop. |
+| `+` | One head can finish like that, but both can't. |
 | `o`, `W` | The schedule, and where a wait begins. |
+
+So a state may be marked `X` even though one head can reach its end, or is there already. That's when the
+other would then be partway through a continuous move, which it can neither pause nor safely complete.
 
 A large chart is shrunk to fit the terminal, and the picture has every state. Paths of 10,000 steps each
 take about 6 seconds and 800 MB. A job that may need more than 4,000 MB is refused, unless you raise
@@ -83,14 +86,14 @@ These hold on every run that gives an answer, for the steps that the paths were 
 - Each head takes every one of its steps in order, and never waits between two steps of a continuous move.
 - No schedule on the step grid is quicker, and none is found only if none exists.
 - The chart calls a state safe exactly when both heads can finish from it, and too close exactly when they
-  are. From a state that it calls a deadlock, neither head can finish.
+  are. Any other state is a deadlock exactly when neither head can be brought to its end with the other
+  somewhere that it may stop.
 - The list of waits stops each head at exactly the ticks and steps where the schedule does.
 
 ## What's only tested
 - Reading the job, cutting its moves into steps, and printing and drawing the results. One test runs the
   heads from the printed table alone.
 - That no schedule as quick has fewer waits.
-- That one head really can finish from a state marked `+`.
 - That the named moves block the job by themselves, and that each pair is needed for that.
 
 The search is compared with a slow, separate model on thousands of random jobs. test/run.sh runs the built

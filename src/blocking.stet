@@ -6,7 +6,9 @@
 part proofs/blocking
 
 import ./chart { fewest_ticks, is_on, no_route_is_quicker, steps_left }
-import ./grid { Action, Grid, State, advances_or_waits, keeps_clearance, start, tick_ends_clear }
+import ./grid {
+  Action, Grid, Route, State, advances_or_waits, keeps_clearance, start, tick_ends_clear,
+}
 import ./track { Track }
 
 // A move of each head, by index. One past a head's last move stands for where it's parked.
@@ -304,8 +306,6 @@ spec fn leads_to(grid: Grid, obstacles: Obstacles, route: [State], end: State) -
     and (keeps_clearance(grid, start, start) or not is_obstacle(grid, obstacles, start))
     and every tick in 1..route.size { is_open_tick(grid, obstacles, route[tick - 1], route[tick]) }
 }
-
-spec data Route { states: [State] }
 
 spec fn can_reach(grid: Grid, obstacles: Obstacles, state: State) -> Bool {
   opaque

@@ -2,7 +2,7 @@
 part proofs/chart
 
 import ./grid {
-  Action, Grid, State, is_legal_route, is_legal_tick, is_way_to_finish, keeps_clearance,
+  Action, Grid, Route, State, is_legal_route, is_legal_tick, is_way_to_finish, keeps_clearance,
 }
 
 pub type Outlook =
@@ -90,5 +90,34 @@ pub spec fn describes(grid: Grid, state: State, outlook: Outlook) -> Bool {
     :deadlock => is_clear and fewest is none and not is_hopeful
     :one_stranded => is_clear and fewest is none and is_hopeful
     :both_finish(ticks) => is_clear and fewest is some(least) and least == ticks and is_hopeful
+  }
+}
+
+// Whether either head can get from this state to the end of its path, with the other then
+// somewhere that it may stop.
+spec fn some_route_finishes_a_head(grid: Grid, from: State) -> Bool {
+  any route: Route { finishes_a_head(grid, from, route.states) }
+}
+
+spec fn finishes_a_head(grid: Grid, from: State, route: [State]) -> Bool {
+  is_legal_route(grid, route) and route[0] == from and has_one_finished(grid, route[route.size - 1])
+}
+
+// The marks of the lost states, in terms of whole routes. `quickest_route` claims that both heads
+// can finish from just the states that are marked so.
+pub proof fn lost_states_are_told_apart(chart: Chart, state: State) {
+  require is_on(chart.grid, state)
+
+  spec is_clear = keeps_clearance(chart.grid, state, state)
+  claim (chart.outlook(state) is :collision) == not is_clear
+  claim (chart.outlook(state) is :deadlock)
+    == (is_clear and not some_route_finishes_a_head(chart.grid, state))
+  claim if chart.outlook(state) is :one_stranded { some_route_finishes_a_head(chart.grid, state) }
+
+  if one_can_finish(chart.grid, state) { hope_has_a_route(chart.grid, state) }
+  prove every route: Route {
+    if finishes_a_head(chart.grid, state, route.states) { one_can_finish(chart.grid, state) }
+  } by {
+    no_route_escapes_a_deadlock(chart.grid, route.states)
   }
 }

@@ -18,6 +18,13 @@ test "a head that parks on the other's path strands it" {
   expect chart.outlook(State { first: 2, second: 8 }) == :both_finish(2)
 }
 
+test "a finished head is in a deadlock if the other can't stop short of it" {
+  parks_in_the_way = samples.crossing.replace("move x to 80", "move x to 40")
+  state = State { first: 4, second: 1 }
+  expect chart_of(parks_in_the_way).outlook(state) == :one_stranded
+  expect chart_of(parks_in_the_way + " continuous").outlook(state) == :deadlock
+}
+
 fn model_outlook(model: Model, successors: Map<Pair, List<Pair>>, state: Pair) -> Outlook {
   if model.collides(state, state) { return :collision }
   reached = ticks_from(state, successors)

@@ -124,7 +124,10 @@ pub spec fn is_legal_tick(grid: Grid, from: State, to: State) -> Bool {
     and keeps_clearance(grid, from, to)
 }
 
-// A route lists the state at each tick.
+// A route lists the state at each tick. Unlike a List, this may be of any length, so a claim can
+// say that one exists.
+pub spec data Route { states: [State] }
+
 pub spec fn is_legal_route(grid: Grid, route: [State]) -> Bool {
   route.size > 0
     and (every state in route { keeps_clearance(grid, state, state) })

@@ -84,3 +84,38 @@ pub proof fn no_route_escapes_a_deadlock(grid: Grid, route: [State]) {
 
   if route.size > 1 { no_route_escapes_a_deadlock(grid, route[1..]) }
 }
+
+// Where `one_can_finish` is true, some route does finish a head.
+proof fn hope_has_a_route(grid: Grid, state: State) {
+  require one_can_finish(grid, state)
+  claim some_route_finishes_a_head(grid, state)
+  decreases max(steps_left(grid, state), 0)
+
+  if has_one_finished(grid, state) {
+    this_route_finishes_a_head(grid, state, Route { states: [state] })
+    return
+  }
+
+  spec both = State { first: state.first + 1, second: state.second + 1 }
+  spec across = State { first: state.first + 1, second: state.second }
+  spec up = State { first: state.first, second: state.second + 1 }
+  spec next = if is_legal_tick(grid, state, both) and one_can_finish(grid, both) {
+    both
+  } else if is_legal_tick(grid, state, across) and one_can_finish(grid, across) {
+    across
+  } else {
+    up
+  }
+
+  hope_has_a_route(grid, next)
+  prove every rest: Route {
+    if finishes_a_head(grid, next, rest.states) { some_route_finishes_a_head(grid, state) }
+  } by {
+    this_route_finishes_a_head(grid, state, Route { states: [state] + rest.states })
+  }
+}
+
+proof fn this_route_finishes_a_head(grid: Grid, from: State, route: Route) {
+  require finishes_a_head(grid, from, route.states)
+  claim some_route_finishes_a_head(grid, from)
+}
