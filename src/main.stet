@@ -3,7 +3,7 @@ import cli
 import io
 import system
 import ./chart { Chart }
-import ./grid { Grid, start }
+import ./grid { Grid, State, is_grid_of, is_way_to_finish, start }
 import ./job { Job }
 import ./parser { parse_job }
 import ./report
@@ -70,7 +70,40 @@ fn refuse_oversized_grid(job: Job, max_memory: Megabytes) {
   fail Failure { exit_code: bad_input, message: "{need}: use larger steps, or raise --max-memory" }
 }
 
+// Whether this is a quickest schedule for the job, or is none because the job has no schedule.
+spec fn is_answer_to(job: Job, grid: Grid, answer: List<State>?) -> Bool {
+  is_grid_of(job, grid)
+    and (if answer is some(route) { is_way_to_finish(grid, start, route) } else { true })
+    and every other: List<State> {
+      if is_way_to_finish(grid, start, other) { answer is some(route) and route.size <= other.size }
+    }
+}
+
 fn run(options: Options) -> u8 {
+  // All that's reported or drawn is the answer to the job that was read.
+  claim before report.describe_schedule(job, grid, route) {
+    read_job returned job and is_answer_to(job, grid, route)
+  }
+
+  claim before report.describe_blockage(job, grid) {
+    read_job returned job and is_answer_to(job, grid, none)
+  }
+
+  claim before text_chart.draw(job, chart, route) {
+    read_job returned job and is_answer_to(job, chart.grid, route)
+  }
+
+  claim before svg_chart.draw(job, chart, route) {
+    read_job returned job and is_answer_to(job, chart.grid, route)
+  }
+
+  claim if succeeds {
+    (result == 0 and report.describe_schedule returned _ and not report.describe_blockage called)
+      or (result == 1
+        and report.describe_blockage returned _
+        and not report.describe_schedule called)
+  }
+
   refuse_to_overwrite_job(options)
   job = read_job(options.job)
   refuse_oversized_grid(job, options.max_memory)
