@@ -45,6 +45,15 @@ test "the schedule runs from the bottom left to the top right, with a dot at its
   expect picture.contains(`<circle cx="73.85" cy="566.15"`)
 }
 
+// This holds the layout still, which the tests below don't look at: the frame, the grid lines, the
+// legend, and what's drawn over what.
+const short_lane_picture: [u8] = embed "golden/short_lane.svg"
+
+test "a whole picture is as it was" {
+  job = samples.one_lane.replace("x to 0\n  move y to -30", "x to 20\n  move y to -20")
+  expect picture_of(job) == short_lane_picture.utf8_lossy()
+}
+
 test "a head's name can't add markup" {
   picture = picture_of(samples.crossing.replace("head a", "head <a>&"))
   expect picture.contains("&lt;a&gt;&amp;") and not picture.contains("<a>")
