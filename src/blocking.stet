@@ -46,22 +46,37 @@ pub fn blocking_moves(grid: Grid) -> List<Conflict> {
 
   var blamed = List<Conflict>()
   order = suspects.keys().sorted_by(each => (each.first_move, each.second_move))
+
+  // Each is tried once, so none is lifted after it has been blamed.
   prove every i in 0..order.size {
     every j in 0..i { order[i] != order[j] }
   }
 
   for index, suspect in order {
+    // The suspects always block the job. They are those blamed so far, and those still to be tried.
     invariant is_complete(grid, reach, only(suspects))
     invariant are_needed(grid, blamed, only(suspects))
-    invariant every each in blamed { suspects.has(each) and not order[index..].has(each) }
-    invariant every later in index..order.size { suspects.has(order[later]) }
-    invariant every each in suspects { blamed.has(each) or order[index..].has(each) }
+    invariant every each: Conflict {
+      if suspects.has(each) { order.has(each) }
+    }
+
+    invariant every each in blamed { suspects.has(each) }
+    invariant every at, each in order {
+      if at < index {
+        suspects.has(each) == blamed.has(each)
+      } else {
+        suspects.has(each) and not blamed.has(each)
+      }
+    }
 
     spec before = only(suspects)
     if reach.try_without(grid, suspect, edit suspects) { blamed.push(suspect) }
     proof still_needed(grid, blamed, before, only(suspects))
   }
 
+  // The suspects that are left are just the ones that were blamed.
+  prove every each: Conflict { suspects.has(each) == blamed.has(each) }
+  prove includes(only(suspects), :only(SpecSet.of(blamed)))
   proof complete_search_misses_nothing(grid, reach, only(suspects))
   proof fewer_obstacles(grid, :only(SpecSet.of(blamed)), only(suspects), goal_of(grid))
   proof still_needed(grid, blamed, only(suspects), :only(SpecSet.of(blamed)))
@@ -155,10 +170,6 @@ fn Reach.spread_through(
   (left, right) = stops_of(grid.first, moves.first_move)
   (bottom, top) = stops_of(grid.second, moves.second_move)
   for first in left..right {
-    invariant identical(suspects, old suspects) and only_adds(old self, self)
-    invariant is_ready(grid, self, only(suspects))
-    invariant is_explored_up_to(grid, self, only(suspects), moves, first, bottom)
-
     for second in bottom..top {
       invariant identical(suspects, old suspects) and only_adds(old self, self)
       invariant is_ready(grid, self, only(suspects))

@@ -54,6 +54,7 @@ fn choose_actions(chart: Chart) -> List<List<ByLastAction<Action>>> {
   for first in reverse 0..width {
     waits_left.swap(0, 1)
     for second in reverse 0..height {
+      // Every state that can follow this one has its actions already.
       invariant is_chosen_from(chart.grid, choices, first, second)
 
       (actions, waits) = choose_at(chart, State { first, second }, waits_left)

@@ -26,12 +26,7 @@ pub fn Track.new(head: Head) -> Track {
 
   var stops = List<Stop>(), from = head.start
   for index, move in head.moves {
-    invariant every n, stop in stops {
-      stop.move < index and stop.may_wait == not is_inside_continuous_move(head, stops, n)
-    }
-
     invariant from == position_before(head, index) and stops.size == steps_before(head, index)
-    invariant every n, stop in stops { is_stop_of(head, n, stop) }
 
     to = destination(from, move)
     count = steps_in(from, move)

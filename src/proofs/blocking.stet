@@ -1,7 +1,14 @@
 // What the search for blocking moves knows as it goes, and why that's enough.
 part of blocking
 
-spec fn only(suspects: Set<Conflict>) -> Obstacles { :only(SpecSet.of(suspects.keys())) }
+spec fn only(suspects: Set<Conflict>) -> Obstacles {
+  opaque
+
+  claim result is :only(conflicts)
+    and every each: Conflict { conflicts.has(each) == suspects.has(each) }
+
+  :only(SpecSet.of(suspects.keys()))
+}
 
 spec fn in_the_way(suspects: Set<Conflict>, is_gathering: Bool) -> Obstacles {
   if is_gathering { :all } else { only(suspects) }
@@ -140,18 +147,13 @@ proof fn one_more_tick(grid: Grid, obstacles: Obstacles, from: State, to: State)
 proof fn fewer_obstacles(grid: Grid, more: Obstacles, fewer: Obstacles, state: State) {
   require includes(more, fewer)
   claim if can_reach(grid, more, state) { can_reach(grid, fewer, state) }
-
-  prove every route: Route {
-    if leads_to(grid, more, route.states, state) { can_reach(grid, fewer, state) }
-  } by {
-    route_reaches(grid, fewer, route, state)
-  }
 }
 
 proof fn still_sound(grid: Grid, reach: Reach, more: Obstacles, fewer: Obstacles) {
   require is_sound(grid, reach, more), includes(more, fewer)
   claim is_sound(grid, reach, fewer)
 
+  // The route that reached a state is still open.
   prove every state: State {
     if is_reached(reach, state) { can_reach(grid, fewer, state) }
   } by {

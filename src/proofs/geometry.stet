@@ -188,13 +188,11 @@ proof fn line_comes_too_close(e: Encounter, x: Int, y: Int) {
   spec line = x * e.from.x + y * e.from.y
   spec whole = reach(e, x, y)
   spec norm = x * x + y * y
-  prove norm > 0 and whole > 0
   prove x * corner_x + y * corner_y == whole
   if line > whole {
     nearest_is_along_the_normal(e, x, y, corner_x, corner_y, 1)
     gap_beside_a_corner(x, e.reach_x, norm, line - whole)
     gap_beside_a_corner(y, e.reach_y, norm, line - whole)
-    prove x * e.to.x + y * e.to.y == line
     scaling_keeps_order(squared(line - whole), squared(e.clearance) * norm, norm)
     prove squared((line - whole) * x) + squared((line - whole) * y) < squared(norm * e.clearance)
   } else {

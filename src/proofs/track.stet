@@ -40,13 +40,6 @@ pub proof fn no_step_strays(head: Head, track: Track, n: Int) {
   no_target_is_missed(head, track, index + 1)
   if taken + 1 < count { stop_belongs_to(head, track, index, n + 1) }
   shares_grow(length_of(head, index), count, head.moves[index].step, taken)
-  prove distance(position_before(head, index), next) == length_of(head, index) * (taken + 1) / count
-  if track.stops[n + 1].move < index { steps_add_up(head, track.stops[n + 1].move + 1, index) }
-}
-
-proof fn steps_add_up(head: Head, earlier: Int, later: Int) {
-  require earlier <= later
-  claim steps_before(head, earlier) <= steps_before(head, later)
 }
 
 proof fn stop_belongs_to(head: Head, track: Track, index: Int, n: Int) {
@@ -54,12 +47,6 @@ proof fn stop_belongs_to(head: Head, track: Track, index: Int, n: Int) {
   require steps_before(head, index) <= n < steps_before(head, index + 1)
   claim n < track.stops.size - 1 and track.stops[n].move == index
   claim is_stop_of(head, n, track.stops[n])
-
-  steps_add_up(head, index + 1, head.moves.size)
-  spec move = track.stops[n].move
-  prove is_stop_of(head, n, track.stops[n])
-  if move < index { steps_add_up(head, move + 1, index) }
-  if move > index { steps_add_up(head, index + 1, move) }
 }
 
 proof fn shares_grow(length: Int, count: Int, step: Int, taken: Int) {
