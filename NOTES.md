@@ -8,14 +8,16 @@
   so the clearance has to allow for them.
 - **What does "neither head could finish" cover?** Taken literally, it leaves out the states in
   which one head can finish, and then stands in the other's way. Those are lost too, so the chart
-  shows both kinds, with different marks.
+  shows both kinds, with different marks. A head only counts as able to finish if the other can then
+  be somewhere that it may stop, so a deadlock may have a head that has already finished.
 
 ## Rules that must always hold
 1. The heads never come closer than the clearance, at a stop or at any instant of a move.
-2. Each head takes every step of its path, in order, and never goes back.
+2. Each head takes every step of the path that the job gives it, in order, and never goes back.
 3. No head pauses partway through a move that's marked continuous.
 4. No schedule on the step grid finishes sooner than the one I'm given.
 5. I'm told that there's no schedule only if there is none, and then the blocking moves are named.
+   They're enough to block the job, and none of them could be left out.
 6. The chart marks a state as lost exactly when the heads can't both finish from it.
 7. If the heads wait where and as long as the list says, they follow that schedule.
 
@@ -26,7 +28,6 @@
 - Steps are equal to within 0.001 mm, since their ends are rounded toward the start of the move.
 - A move to where the head already is takes no steps, and keeps its number. A head may have no moves.
 - A head may wait between two continuous moves. To forbid that along one line, make them one move.
-- A head only counts as able to finish if the other can then be somewhere that it may stop.
 - The blocking moves are one set that is enough to block the job, and there may be other such sets.
   Mending them may uncover another blockage further on.
 - In that list, a head that stands between two moves is named by the move that it's about to make.
@@ -34,3 +35,4 @@
   schedule is drawn over whatever else is in its cells.
 - `--svg` replaces an existing file, unless that's the job file that was named. It's saved even if
   there's no schedule.
+- The picture shows U+FFFE or U+FFFF in a head's name as U+FFFD, since XML forbids those two.

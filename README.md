@@ -81,20 +81,36 @@ take about 6 seconds and 800 MB. A job that may need more than 4,000 MB is refus
 `--max-memory MB`.
 
 ## What's proved
-These hold on every run that gives an answer, for the steps that the paths were cut into.
+The proofs begin with the job as it was read, and end with the schedule, the waits, the blocking moves and
+the chart, before those are put into words or drawn. They hold on every run that gives an answer.
+- The grid is the job's, with its sizes and its clearance. Each head goes from its start to each of its
+  targets in order. Every step stays on its move's line, goes toward the target, and is no longer than
+  `step`. A move has the fewest steps that can cover it, and they're equal to within 0.001 mm.
 - The heads keep the clearance at every instant of the schedule, between steps too.
-- Each head takes every one of its steps in order, and never waits between two steps of a continuous move.
-- No schedule on the step grid is quicker, and none is found only if none exists.
+- Each head takes every one of its steps in order, and never waits partway through a continuous move.
+- No schedule on the step grid is quicker, and none is found only if none exists. The exit code is 0 only
+  with a schedule, and 1 only with none.
+- If there's no schedule, the list of blocking moves is never empty, and the search for it ends. The heads
+  can come too close in each pair that it lists. Those pairs block the job even if the heads could pass
+  through each other everywhere else, and with any one pair left out, the rest wouldn't.
 - The chart calls a state safe exactly when both heads can finish from it, and too close exactly when they
   are. Any other state is a deadlock exactly when neither head can be brought to its end with the other
   somewhere that it may stop.
-- The list of waits stops each head at exactly the ticks and steps where the schedule does.
+- A head that knows only the list of waits is where the schedule has it at every tick. No wait is listed
+  twice, or in pieces.
+
+All of that is about heads that keep to one clock, and move at a steady speed within a step. It isn't proved
+that a run gives an answer: it could run out of memory, and an index or a count that went out of range would
+be caught at run time, and stop it with a panic.
 
 ## What's only tested
-- Reading the job, cutting its moves into steps, and printing and drawing the results. One test runs the
-  heads from the printed table alone.
-- That no schedule as quick has fewer waits.
-- That the named moves block the job by themselves, and that each pair is needed for that.
+- Reading the job. Random jobs are written out and read back.
+- The words of the report. Tests run the heads from the printed table alone, and check each of its cells,
+  and the name of each blocking move.
+- Drawing the chart, in the terminal and as a picture. Tests read both back by their labels and their marks.
+- That no schedule as quick has fewer waits, and which one is chosen if there's still a tie.
+- Refusing a bad option, a grid that's too large, or an `--svg` that would replace the job, and reporting
+  lost output.
 
-The search is compared with a slow, separate model on thousands of random jobs. test/run.sh runs the built
-program on large grids, and slow/largest.sh on grids near the default memory limit.
+The search is also compared with a slow, separate model on thousands of random jobs. test/run.sh runs the
+built program on large grids, and slow/largest.sh on grids near the default memory limit.
