@@ -100,6 +100,11 @@ test "labels and names are checked" {
   expect complaint("head \u{1b} size 1 1 start 0 0") == "1: the line has a control character"
 }
 
+test "a comment that ends with a lone CR doesn't swallow the move after it" {
+  expect complaint("clearance 1\nstep 10\n{head_a}# cut\rmove x to 100\n{head_b}")
+    == "4: a line has to end with LF or CR LF"
+}
+
 test "a damaged job is read or refused, without a panic" (position: u16, new_byte: u8?) {
   var bytes = copy sample.bytes
   index = Int(position) % bytes.size
