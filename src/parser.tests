@@ -105,6 +105,27 @@ test "a comment that ends with a lone CR doesn't swallow the move after it" {
     == "4: a line has to end with LF or CR LF"
 }
 
+test "however one line of a job is ended, the job is read whole or is refused" {
+  // These are all the endings that Unicode says have to break a line.
+  ending = each("\n", "\r\n", "\r", "\u{b}", "\u{c}", "\u{85}", "\u{2028}", "\u{2029}")
+  comment = each("", " #", ` # a "note"`)
+  lines = sample.lines()
+  for at in 1..lines.size {
+    text = lines[..at].join("\n") + comment + ending + lines[at..].join("\n")
+    job = parse_job(text) catch e {
+      expect not ending.has('\n') and e.line_number == at
+      continue
+    }
+
+    expect job == parse_job(sample)
+  }
+}
+
+test "a comment may hold anything that doesn't end a line" {
+  remark = each("\t", "\u{1b}", "\u{200f}", "µm", `"`, "move x to 5")
+  expect parse_job(sample.replace("\n", " # {remark}\n")) == parse_job(sample)
+}
+
 test "a damaged job is read or refused, without a panic" (position: u16, new_byte: u8?) {
   var bytes = copy sample.bytes
   index = Int(position) % bytes.size
