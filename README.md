@@ -52,7 +52,8 @@ lost. Pass `-` to read the job from standard input.
 | `step LENGTH` | The farthest that a head goes in one tick. Above the heads it sets this for both. Under a head, it sets it for that head's later moves. |
 
 Numbers are millimeters, with up to three decimal places, and at most 100 m. Sizes, steps and the
-clearance have to be above zero.
+clearance have to be above zero. A `#` starts a comment. Lines end with LF or CR LF, and any other kind
+of line break is refused, even in a comment.
 
 ## Following a schedule
 Both heads start at tick 0, and keep to one clock. Each move is cut into the fewest equal steps that

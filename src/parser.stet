@@ -35,6 +35,11 @@ pub fn parse_job(text: Str) -> Job {
 
 // A # starts a comment, except between a label's quotes.
 fn split_line(line: Str) -> Line {
+  // This covers the comment too, or it could hide what an editor shows as the next line.
+  if line.chars.any(is_line_break) {
+    fail InvalidLine { message: "a line has to end with LF or CR LF" }
+  }
+
   (code, _) = line.cut('#')
   if code.chars.any(c => c != '\t' and c.is_unsafe_to_print()) {
     fail InvalidLine { message: "the line has a control character" }
@@ -51,6 +56,8 @@ fn split_line(line: Str) -> Line {
 
   Line { words: before.words().list(), label }
 }
+
+fn is_line_break(c: Char) -> Bool { c is '\n'..='\r' | '\u{85}' | '\u{2028}' | '\u{2029}' }
 
 fn Draft.add(edit self, line: Line, line_number: Int) {
   if line.label is not none and line.words.first() != "move" {

@@ -109,7 +109,7 @@ test "however one line of a job is ended, the job is read whole or is refused" {
   // These are all the endings that Unicode says have to break a line.
   ending = each("\n", "\r\n", "\r", "\u{b}", "\u{c}", "\u{85}", "\u{2028}", "\u{2029}")
   comment = each("", " #", ` # a "note"`)
-  lines = sample.lines()
+  lines = sample.lines().map(line => " {line}")  // A CR just before an empty line would be a CR LF.
   for at in 1..lines.size {
     text = lines[..at].join("\n") + comment + ending + lines[at..].join("\n")
     job = parse_job(text) catch e {
