@@ -139,6 +139,14 @@ test "--svg never replaces the job, and says if it can't save" with scenarios {
   })
 }
 
+test "--svg doesn't replace a job that comes by standard input" with scenarios {
+  with_tool(() => {
+    expect run_command("- --svg crossing.job", input: samples.crossing)
+      == refusal("--svg would overwrite the job")
+    expect read_file("crossing.job") == samples.crossing
+  })
+}
+
 test "a grid that would need too much memory is refused before it's built" with scenarios {
   with_tool(() => {
     advice = "use larger steps, or raise --max-memory"
