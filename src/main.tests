@@ -1,5 +1,5 @@
 // These tests run the real main on a simulated machine.
-import server/scenarios { CommandResult, read_file, run_command }
+import server/scenarios { CommandResult, read_file, run_command, write_file }
 import ./model { Model, ticks_from }
 import ./samples
 
@@ -144,6 +144,25 @@ test "--svg doesn't replace a job that comes by standard input" with scenarios {
     expect run_command("- --svg crossing.job", input: samples.crossing)
       == refusal("--svg would overwrite the job")
     expect read_file("crossing.job") == samples.crossing
+  })
+}
+
+test "however a job arrives, --svg leaves its file alone, and replaces any other" with scenarios {
+  job = each(samples.crossing, samples.head_on, "\u{feff}{samples.one_lane}\r\n")
+  source = each("a.job", "./a.job", "jobs/../a.job", "-")
+  target = each("a.job", "./a.job", "jobs/../a.job")
+  with_tool(() => {
+    write_file("a.job", job)
+    write_file("jobs/b.job", job)
+    expect run_command("{source} --svg {target}", input: job)
+      == refusal("--svg would overwrite the job")
+    expect read_file("a.job") == job
+
+    for other in ["", "x".repeat(job.size), job + "x"] {
+      write_file("out.svg", other)
+      expect run_command("{source} --svg out.svg", input: job) == run_command("a.job")
+      expect read_file("out.svg") is some(picture) and picture.starts_with("<svg")
+    }
   })
 }
 
