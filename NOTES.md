@@ -33,6 +33,6 @@
 - In that list, a head that stands between two moves is named by the move that it's about to make.
 - Where the terminal's chart is shrunk, a cell shows `.` only if all of its states are safe. The
   schedule is drawn over whatever else is in its cells.
-- `--svg` replaces an existing file, unless that's the job file that was named. It's saved even if
-  there's no schedule.
+- `--svg` replaces an existing file, unless that holds the very job that was read, whether by name or
+  from standard input. The picture is saved even if there's no schedule.
 - The picture shows U+FFFE or U+FFFF in a head's name as U+FFFD, since XML forbids those two.

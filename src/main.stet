@@ -37,28 +37,36 @@ const bytes_per_step = 128
 
 type Failure { exit_code: u8, message: Text }
 
-fn read_job(file: cli.FileOrDash) -> Job {
-  bytes = io.reader_or_stdin(file.path()).read_all() catch e {
+fn read_job(options: Options) -> Job {
+  bytes = io.reader_or_stdin(options.job.path()).read_all() catch e {
     fail Failure { exit_code: bad_input, message: "{e}" }
   }
 
   text = bytes.utf8()
     else fail Failure { exit_code: bad_input, message: "the job isn't UTF-8 text" }
-  parse_job(text) catch e {
+  job = parse_job(text) catch e {
     place: Text = if e.line_number is some(number) { "line {number}: " } else { "" }
     fail Failure { exit_code: bad_input, message: place + e.message }
   }
+
+  if options.svg is some(picture) { refuse_to_overwrite_job(picture.path(), bytes) }
+  job
 }
 
-fn refuse_to_overwrite_job(options: Options) {
-  (some(job_path), some(picture)) = (options.job.path(), options.svg) else return
-  is_same = io.is_same_file(job_path, picture.path()) catch e {
+// This goes by what the file holds, since a job that comes through a pipe has no path to compare.
+fn refuse_to_overwrite_job(picture: Path, job_bytes: [u8]) {
+  holds_job = file_holds(picture, job_bytes) catch e {
     fail Failure { exit_code: bad_input, message: "{e}" }
   }
 
-  if is_same {
+  if holds_job {
     fail Failure { exit_code: bad_input, message: "--svg would overwrite the job" }
   }
+}
+
+fn file_holds(path: Path, bytes: [u8]) -> Bool {
+  stat = io.stat(path) else return false
+  stat.kind == :file and stat.size == bytes.size and io.read(path) == bytes
 }
 
 // The grid grows with the product of the paths, so a slip in a step's size could fill any machine.
@@ -104,8 +112,7 @@ fn run(options: Options) -> u8 {
         and not report.describe_schedule called)
   }
 
-  refuse_to_overwrite_job(options)
-  job = read_job(options.job)
+  job = read_job(options)
   refuse_oversized_grid(job, options.max_memory)
   chart = Chart.new(Grid.new(job))
   route = quickest_route(chart, start)
