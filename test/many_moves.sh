@@ -1,18 +1,53 @@
 #!/bin/sh
 # Runs the built program, $PROGRAM, on paths of very many moves. It runs in an empty folder.
+# A job's time has to go by the size of its grid, whatever the heads do, and whichever is first.
+# Each of these takes a second or two, and would take minutes if it went by the moves as well.
 set -eu
 
-# A router clears a pocket in 60,000 moves, and then parks in it, where the gluer has to cross.
-awk 'BEGIN {
-  print "clearance 10\nstep 10\nhead router size 100 100 start 400 400"
-  for (i = 1; i <= 30000; i++) {
+# Clears a pocket in 60,000 moves, and parks in it.
+pocket() {
+  echo 'head router size 100 100 start 400 400'
+  awk 'BEGIN { for (i = 1; i <= 30000; i++) {
     printf "move x to %d continuous\nmove y to %.3f\n", 400 + 100 * (i % 2), 400 + i / 300
-  }
-  print "head gluer size 100 100 start 0 450\nmove x to 1000"
-}' > pocket.job
+  } }'
+}
 
-# This takes a second or two.
-code=0
-timeout 30 "$PROGRAM" pocket.job > out || code=$?
-[ "$code" = 1 ] || { echo "expected exit code 1 within 30 s, but got $code"; exit 1; }
+# Goes along the line y = $1, in moves of $2 mm.
+pass() {
+  echo "head gluer size 100 100 start 0 $1"
+  seq "$2" "$2" 1000 | sed 's/^/move x to /'
+}
+
+# Goes from x = $1 to x = $2 and back, $3 times.
+shuttle() {
+  echo "head from_$1 size 100 100 start $1 450"
+  seq "$3" | sed "s/.*/move x to $2\nmove x to $1/"
+}
+
+# Has 100,000 moves that take no steps.
+idle() {
+  echo "head idle_$1 size 100 100 start $1 450"
+  seq 100000 | sed "s/.*/move x to $1/"
+  echo "move x to $2"
+}
+
+run_job() {
+  { printf 'clearance 10\nstep 10\n'; $2; $3; } > job
+  code=0
+  timeout 30 "$PROGRAM" job --svg chart.svg > out || code=$?
+  [ "$code" = "$1" ] || { echo "$2 and $3: expected exit code $1 within 30 s, not $code"; exit 1; }
+}
+
+# Takes the exit code, and the two heads.
+check() {
+  run_job "$1" "$3" "$2"
+  run_job "$1" "$2" "$3"
+}
+
+check 1 pocket 'pass 450 1000'
 [ "$(grep -c ' against gluer move 1 ' out)" = 60001 ]
+check 1 pocket 'pass 450 10'
+check 0 pocket 'pass 950 1000'
+check 1 'shuttle 400 410 100000' 'pass 450 1000'
+check 0 'shuttle 0 10 2000' 'shuttle 125 115 2000'
+check 1 'idle 0 500' 'idle 500 0'
