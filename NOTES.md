@@ -29,7 +29,7 @@
 - A move to where the head already is takes no steps, and keeps its number. A head may have no moves.
 - A head may wait between two continuous moves. To forbid that along one line, make them one move.
 - The blocking moves are one set that is enough to block the job, and there may be other such sets.
-  Mending them may uncover another blockage further on.
+  It's one that the heads meet early, so mending it may uncover another blockage further on.
 - In that list, a head that stands between two moves is named by the move that it's about to make.
 - Where the terminal's chart is shrunk, a cell shows `.` only if all of its states are safe. The
   schedule is drawn over whatever else is in its cells.

@@ -114,4 +114,5 @@ be caught at run time, and stop it with a panic.
   lost output.
 
 The search is also compared with a slow, separate model on thousands of random jobs. test/run.sh runs the
-built program on large grids, and slow/largest.sh on grids near the default memory limit.
+built program on large grids, test/many_moves.sh times it on paths of very many moves, and slow/largest.sh
+runs it on grids near the default memory limit.

@@ -1,8 +1,9 @@
 // Finds the moves that are to blame when there's no schedule.
 //
-// Most conflicts can be avoided by waiting, and naming those would mislead. So this collects every
-// conflict that the heads can run into, and then lifts each in turn. One is to blame only if
-// lifting it too would let the heads through.
+// Most conflicts can be avoided by waiting, and naming those would mislead. So this lifts each pair
+// of moves in turn, which lets the heads pass through each other there. A pair is to blame only if
+// lifting it too would let the heads finish. The pairs are taken from the goal backward, so lifting
+// one changes nothing outside it that has been worked out, and the time goes by the grid's size.
 part proofs/blocking
 
 import ./chart { fewest_ticks, is_on, no_route_is_quicker, steps_left }
@@ -14,15 +15,19 @@ import ./track { Track }
 // A move of each head, by index. One past a head's last move stands for where it's parked.
 pub data Conflict { first_move: Size, second_move: Size }
 
-// The states that the heads can reach. Each holds the number of the trial that reached it, so that
-// a whole trial can be undone at once. Trial 0 is for those that none has reached.
-type Reach { trials: List<List<u32>>, is_kept: List<Bool> }
+// The states of one pair of moves. They go up to `right` and `top`, but don't include them.
+data Block { left: Size, right: Size, bottom: Size, top: Size }
+
+type Region =
+  | start_side  // the heads can get here with no pair lifted
+  | goal_side   // they could finish from here, through the pairs that have been lifted
+  | neither
 
 // Returns conflicts that together leave no schedule, and of which none could be left out.
 pub fn blocking_moves(grid: Grid) -> List<Conflict> {
   proved require fewest_ticks(grid, start) is none
   claim terminates
-  claim never panics except [Reach.latest_trial]
+  claim never panics
   claim not result.is_empty()
   claim not can_finish(grid, :only(SpecSet.of(result)))
   claim every left_out in result {
@@ -37,49 +42,42 @@ pub fn blocking_moves(grid: Grid) -> List<Conflict> {
   proof empty_table_lets_heads_through(grid)
   if not grid.is_clear(start) { return [conflict_at(grid, start)] }
 
-  var reach = Reach.new(grid), suspects = Set<Conflict>()
-  proof start_is_reached(grid, :all)
-  proof no_way_past_all_conflicts(grid)
-  is_finished = reach.spread(grid, start, edit suspects, is_gathering: true)
-  prove not is_finished  // That would be a schedule.
-  proof still_sound(grid, reach, :all, only(suspects))
+  var regions = mark_start_side(grid), blamed = List<Conflict>(), right = grid.first.stops.size
+  spec var standing = all_pairs(grid)
+  while right > 0 {
+    decreases right
+    invariant is_boundary(grid.first, right) and has_start_side(grid, regions)
+    invariant is_settled(grid, regions, :only(standing), right, right, 0)
+    invariant is_blamed_so_far(grid, blamed, standing, right, right, 0)
 
-  var blamed = List<Conflict>()
-  order = suspects.keys().sorted_by(each => (each.first_move, each.second_move))
+    left = start_of_move(grid.first, right - 1)
+    var top = grid.second.stops.size
+    while top > 0 {
+      decreases top
+      invariant is_boundary(grid.second, top) and has_start_side(grid, regions)
+      invariant is_settled(grid, regions, :only(standing), left, right, top)
+      invariant is_blamed_so_far(grid, blamed, standing, left, right, top)
 
-  // Each is tried once, so none is lifted after it has been blamed.
-  prove every i in 0..order.size {
-    every j in 0..i { order[i] != order[j] }
-  }
-
-  for index, suspect in order {
-    // The suspects always block the job. They are those blamed so far, and those still to be tried.
-    invariant is_complete(grid, reach, only(suspects))
-    invariant are_needed(grid, blamed, only(suspects))
-    invariant every each: Conflict {
-      if suspects.has(each) { order.has(each) }
-    }
-
-    invariant every each in blamed { suspects.has(each) }
-    invariant every at, each in order {
-      if at < index {
-        suspects.has(each) == blamed.has(each)
+      block = Block { left, right, bottom: start_of_move(grid.second, top - 1), top }
+      conflict = conflict_at(grid, State { first: left, second: block.bottom })
+      prove is_block_of(grid, block, conflict)
+      if try_lifting(grid, block, edit regions, proof_only(standing)) {
+        proof lifted_one_more(grid, blamed, standing, block, conflict)
+        spec standing = standing.without(conflict)
       } else {
-        suspects.has(each) and not blamed.has(each)
+        proof blamed_one_more(grid, blamed, standing, block, conflict)
+        blamed.push(conflict)
       }
+
+      top = block.bottom
     }
 
-    spec before = only(suspects)
-    if reach.try_without(grid, suspect, edit suspects) { blamed.push(suspect) }
-    proof still_needed(grid, blamed, before, only(suspects))
+    right = left
   }
 
-  // The suspects that are left are just the ones that were blamed.
-  prove every each: Conflict { suspects.has(each) == blamed.has(each) }
-  prove includes(only(suspects), :only(SpecSet.of(blamed)))
-  proof complete_search_misses_nothing(grid, reach, only(suspects))
-  proof fewer_obstacles(grid, :only(SpecSet.of(blamed)), only(suspects), goal_of(grid))
-  proof still_needed(grid, blamed, only(suspects), :only(SpecSet.of(blamed)))
+  blamed.reverse()
+  proof start_side_is_cut_off(grid, regions, :only(SpecSet.of(blamed)))
+  proof still_needed(grid, blamed, :only(standing), :only(SpecSet.of(blamed)))
   blamed
 }
 
@@ -90,197 +88,143 @@ fn conflict_at(grid: Grid, state: State) -> Conflict {
   }
 }
 
-fn Reach.new(grid: Grid) -> Reach {
-  claim fits(grid, result) and result.is_kept[result.is_kept.size - 1]
-  claim every state: State { is_reached(result, state) == (state == start) }
-
-  var trials = List.filled(grid.first.stops.size, List.filled(grid.second.stops.size, u32(0)))
-  trials[start.first][start.second] = 1
-  Reach { trials, is_kept: [false, true] }
-}
-
-fn Reach.has(self, state: State) -> Bool {
-  proved require 0 <= trial_at(self, state) < @is_kept.size
-
-  @is_kept[@trials[state.first][state.second]]
-}
-
-// There's a trial for each suspect, so it would take 2^32 - 1 of those to overflow this.
-fn Reach.latest_trial(self) -> u32 { u32(@is_kept.size - 1) }
-
-// Takes `lifted` out of the suspects, and lets the heads through it. Returns true, and undoes both,
-// if they then reach the goal.
-fn Reach.try_without(
-  edit self,
-  grid: Grid,
-  lifted: Conflict,
-  edit suspects: Set<Conflict>,
-) -> Bool {
-  proved require is_complete(grid, self, only(suspects)) and suspects.has(lifted)
-  claim is_complete(grid, self, only(suspects))
-  claim every each: Conflict {
-    suspects.has(each) == ((old suspects).has(each) and (result or each != lifted))
+// The first stop that belongs to the same move as stop `last`.
+fn start_of_move(track: Track, last: Size) -> Size {
+  require last < track.stops.size
+  claim result <= last and is_boundary(track, result)
+  claim every n in 0..=last {
+    (track.stops[n].move == track.stops[last].move) == (result <= n)
   }
 
-  claim if result { is_needed(grid, only(old suspects), lifted) }
+  var first = last
+  while first > 0 and track.stops[first - 1].move == track.stops[last].move { first -= 1 }
+  first
+}
 
-  _ = suspects.swap_remove(lifted)
-  spec remaining = only(suspects)
-  proof still_sound(grid, self, only(old suspects), remaining)
-  @is_kept.push(true)
-  prove every state: State { is_reached(self, state) == is_reached(old self, state) }
-  prove every state: State {
-    if is_reached(self, state) and not is_in(grid, lifted, state) {
-      is_explored(grid, self, remaining, state)
+// Returns each state's region, by column, with none on the goal's side yet.
+fn mark_start_side(grid: Grid) -> List<List<Region>> {
+  proved require fewest_ticks(grid, start) is none and keeps_clearance(grid, start, start)
+  claim has_start_side(grid, result)
+
+  (width, height) = (grid.first.stops.size, grid.second.stops.size)
+  var regions = List.filled(width, List.filled(height, Region.neither))
+  regions[start.first][start.second] = :start_side
+  proof start_is_reached(grid, :all)
+  proof no_way_past_all_conflicts(grid)
+  for first in 0..width {
+    for second in 0..height {
+      // Heads only advance, so every state that can lead to this one has been explored already.
+      invariant is_explored_up_to(grid, regions, first, second)
+
+      if regions[first][second] != :start_side { continue }
+      state = State { first, second }
+      for at, action in Action.all {
+        invariant is_explored_up_to(grid, regions, first, second)
+        invariant is_marked(regions, state, :start_side)
+        invariant every tried in Action.all[..at] { is_tried(grid, regions, state, tried) }
+
+        if not grid.allows(state, action) { continue }
+        next = state.after(action)
+        proof one_more_tick(grid, :all, state, next)
+        regions[next.first][next.second] = :start_side
+      }
     }
   }
 
-  if not @spread_through(grid, lifted, edit suspects) { return false }
+  regions
+}
 
-  @is_kept[@is_kept.size - 1] = false
-  suspects.add(lifted)
-  prove every state: State { is_reached(self, state) == is_reached(old self, state) }
-  proof fewer_obstacles(grid, remaining, lifting(only(old suspects), lifted), goal_of(grid))
-  proof still_sound(grid, old self, only(old suspects), only(suspects))
+// Lifts a block's pair of moves and returns true, unless that would let the heads finish. Either
+// way, its states end up settled. `standing` has the pairs that haven't been lifted.
+fn try_lifting(
+  grid: Grid,
+  block: Block,
+  edit regions: List<List<Region>>,
+  standing: ProofOnly<SpecSet<Conflict>>,
+) -> Bool {
+  spec conflict = pair_at(grid, State { first: block.left, second: block.bottom })
+  spec lifted = Obstacles.only(standing.without(conflict))
+  proved require is_block_of(grid, block, conflict) and standing.has(conflict)
+  proved require has_start_side(grid, regions)
+  proved require is_settled(grid, regions, :only(standing), block.left, block.right, block.top)
+  claim has_start_side(grid, regions)
+  claim result or can_finish(grid, lifted)
+  claim is_settled(
+    grid,
+    regions,
+    if result { lifted } else { :only(standing) },
+    block.left,
+    block.right,
+    block.bottom,
+  )
+
+  if settle(grid, block, edit regions, is_lifted: true, obstacles: proof_only(lifted)) {
+    return true
+  }
+
+  _ = settle(grid, block, edit regions, is_lifted: false, obstacles: proof_only(:only(standing)))
+  false
+}
+
+// Marks which of a block's states are on the goal's side. Gives up, and returns false, if one on
+// the start's side would be.
+fn settle(
+  grid: Grid,
+  block: Block,
+  edit regions: List<List<Region>>,
+  is_lifted: Bool,
+  obstacles: ProofOnly<Obstacles>,
+) -> Bool {
+  proved require fits(grid, block) and has_start_side(grid, regions)
+  proved require is_settled(grid, regions, obstacles, block.left, block.right, block.top)
+  proved require every state: State {
+    if is_inside(block, state) { is_obstacle(grid, obstacles, state) == not is_lifted }
+  }
+
+  claim has_start_side(grid, regions)
+  claim is_settled(
+    grid,
+    regions,
+    obstacles,
+    block.left,
+    block.right,
+    if result { block.bottom } else { block.top },
+  )
+  claim result or (is_lifted and can_finish(grid, obstacles))
+
+  for first in reverse block.left..block.right {
+    for second in reverse block.bottom..block.top {
+      invariant has_start_side(grid, regions)
+      invariant is_settled_from(grid, regions, obstacles, block, first, second)
+
+      state = State { first, second }
+      is_goal_side = leads_to_goal_side(grid, regions, state, is_lifted)
+      if regions[first][second] != :start_side {
+        regions[first][second] = if is_goal_side { :goal_side } else { :neither }
+      } else if is_goal_side {
+        proof fewer_obstacles(grid, :all, obstacles, state)
+        proof goal_side_finishes(grid, regions, obstacles, state)
+        return false
+      }
+    }
+  }
+
   true
 }
 
-// Spreads from each state that has been reached in a pair of moves. Returns true as soon as that
-// reaches the goal.
-fn Reach.spread_through(
-  edit self,
-  grid: Grid,
-  moves: Conflict,
-  edit suspects: Set<Conflict>,
-) -> Bool {
-  proved require is_ready(grid, self, only(suspects))
-  proved require every state: State {
-    if is_reached(self, state) and not is_in(grid, moves, state) {
-      is_explored(grid, self, only(suspects), state)
-    }
-  }
-
-  claim identical(suspects, old suspects) and only_adds(old self, self)
-  claim is_ready(grid, self, only(suspects))
-  claim if result { can_finish(grid, only(suspects)) }
-  claim result or every state: State {
-    if is_reached(self, state) { is_explored(grid, self, only(suspects), state) }
-  }
-
-  (left, right) = stops_of(grid.first, moves.first_move)
-  (bottom, top) = stops_of(grid.second, moves.second_move)
-  for first in left..right {
-    for second in bottom..top {
-      invariant identical(suspects, old suspects) and only_adds(old self, self)
-      invariant is_ready(grid, self, only(suspects))
-      invariant is_explored_up_to(grid, self, only(suspects), moves, first, second)
-
-      from = State { first, second }
-      if @has(from) and @spread(grid, from, edit suspects, is_gathering: false) { return true }
-    }
-  }
-
-  false
-}
-
-// The range of a track's stops that belong to one move.
-fn stops_of(track: Track, move: Size) -> (Size, Size) {
-  claim result.0 <= result.1 <= track.stops.size
-  claim every n, stop in track.stops { (stop.move == move) == (result.0 <= n < result.1) }
-
-  (
-    track.stops.partition_point(stop => stop.move < move),
-    track.stops.partition_point(stop => stop.move <= move),
-  )
-}
-
-// Adds what can be reached from `from` to the latest trial. Returns true as soon as that's the
-// goal. Only the suspects stop the heads, but if `is_gathering`, each conflict that's met becomes
-// one.
-fn Reach.spread(
-  edit self,
-  grid: Grid,
-  from: State,
-  edit suspects: Set<Conflict>,
-  is_gathering: Bool,
-) -> Bool {
-  spec obstacles = in_the_way(old suspects, is_gathering)
-  proved require is_reached(self, from) and is_ready(grid, self, in_the_way(suspects, is_gathering))
-  claim is_ready(grid, self, obstacles) and only_adds(old self, self)
-  claim is_gathering or identical(suspects, old suspects)
-  claim if result { can_finish(grid, obstacles) }
-  claim result or every state: State {
-    if is_reached(self, state) and (state == from or not is_reached(old self, state)) {
-      is_explored(grid, self, only(suspects), state)
-    }
-  }
-
-  var pending: List<State> = [from]
-  while pending.pop() is some(state) {
-    decreases count_unreached(self) + pending.size
-    invariant is_ready(grid, self, obstacles) and only_adds(old self, self)
-    invariant is_gathering or identical(suspects, old suspects)
-    invariant every each in pending { is_reached(self, each) }
-    invariant every each: State {
-      if is_reached(self, each) and (each == from or not is_reached(old self, each)) {
-        pending.has(each) or is_explored(grid, self, only(suspects), each)
-      }
-    }
-
-    if state == grid.goal() { return true }
-    spec before = self
-    spec earlier = only(suspects)
-    spec waiting = pending
-    for at, action in Action.all {
-      invariant is_ready(grid, self, obstacles) and only_adds(before, self)
-      invariant is_gathering or identical(suspects, old suspects)
-      invariant includes(only(suspects), earlier)
-      invariant count_unreached(self) + pending.size == count_unreached(before) + waiting.size
-      invariant every each in pending { is_reached(self, each) }
-      invariant every each in waiting { pending.has(each) }
-      invariant every each: State {
-        if is_reached(self, each) { is_reached(before, each) or pending.has(each) }
-      }
-
-      invariant every tried in Action.all[..at] {
-        is_tried(grid, self, only(suspects), state, tried)
-      }
-
-      next = state.after(action)
-      if is_stopped(grid, state, action, edit suspects, is_gathering) or @has(next) { continue }
-      proof one_more_tick(grid, obstacles, state, next)
-      @trials[next.first][next.second] = @latest_trial()
-      pending.push(next)
-    }
-
-    prove is_explored(grid, self, only(suspects), state)
-    proof still_explored(grid, before, self, earlier, only(suspects))
-  }
-
-  false
-}
-
-fn is_stopped(
-  grid: Grid,
-  state: State,
-  action: Action,
-  edit suspects: Set<Conflict>,
-  is_gathering: Bool,
-) -> Bool {
+// Whether this is the goal, or the heads can get from here to the goal's side in one tick.
+fn leads_to_goal_side(grid: Grid, regions: [List<Region>], state: State, is_lifted: Bool) -> Bool {
   require grid.has(state)
-  spec next = state.after(action)
-  claim result == not is_open_tick(grid, in_the_way(suspects, is_gathering), state, next)
-  claim if result { not is_open_tick(grid, only(suspects), state, next) }
-  claim if is_gathering {
-    includes(only(suspects), only(old suspects))
-  } else {
-    identical(suspects, old suspects)
-  }
+  proved require has_shape(grid, regions)
+  claim result == has_way_on(grid, regions, state, is_lifted)
 
-  if not grid.can_try(state, action) { return true }
-  if grid.allows(state, action) { return false }
-  if is_gathering { suspects.add(conflict_at(grid, state)) }
-  suspects.has(conflict_at(grid, state))
+  if state == grid.goal() { return true }
+  Action.all.any(action => {
+    next = state.after(action)
+    grid.can_try(state, action)
+      and regions[next.first][next.second] == :goal_side
+      and (is_lifted or grid.allows(state, action))
+  })
 }
 
 // The rest of this file says what it means for some conflicts to block a job, apart from the code.

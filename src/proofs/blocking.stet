@@ -1,19 +1,6 @@
 // What the search for blocking moves knows as it goes, and why that's enough.
 part of blocking
 
-spec fn only(suspects: Set<Conflict>) -> Obstacles {
-  opaque
-
-  claim result is :only(conflicts)
-    and every each: Conflict { conflicts.has(each) == suspects.has(each) }
-
-  :only(SpecSet.of(suspects.keys()))
-}
-
-spec fn in_the_way(suspects: Set<Conflict>, is_gathering: Bool) -> Obstacles {
-  if is_gathering { :all } else { only(suspects) }
-}
-
 spec fn lifting(obstacles: Obstacles, lifted: Conflict) -> Obstacles {
   :only(conflicts) = obstacles else return obstacles
   :only(conflicts.without(lifted))
@@ -27,91 +14,180 @@ spec fn are_needed(grid: Grid, blamed: [Conflict], obstacles: Obstacles) -> Bool
   every conflict in blamed { is_needed(grid, obstacles, conflict) }
 }
 
-spec fn fits(grid: Grid, reach: Reach) -> Bool {
-  reach.is_kept.size > 0
-    and reach.trials.size == grid.first.stops.size
-    and every column in reach.trials {
-      column.size == grid.second.stops.size and every trial in column { trial < reach.is_kept.size }
+spec fn pair_at(grid: Grid, state: State) -> Conflict {
+  if not is_on(grid, state) { return Conflict { first_move: 0, second_move: 0 } }
+  Conflict {
+    first_move: grid.first.stops[state.first].move,
+    second_move: grid.second.stops[state.second].move,
+  }
+}
+
+spec fn all_pairs(grid: Grid) -> SpecSet<Conflict> {
+  opaque
+
+  claim every state: State {
+    if is_on(grid, state) { result.has(pair_at(grid, state)) }
+  }
+
+  SpecSet.of(grid.first.stops.flat_map(a => grid.second.stops.map(b => Conflict {
+    first_move: a.move,
+    second_move: b.move,
+  })))
+}
+
+// Whether no move has stops both below `n` and from `n` up.
+spec fn is_boundary(track: Track, n: Int) -> Bool {
+  n == 0
+    or n == track.stops.size
+    or (0 < n < track.stops.size and track.stops[n - 1].move < track.stops[n].move)
+}
+
+spec fn fits(grid: Grid, block: Block) -> Bool {
+  block.left < block.right <= grid.first.stops.size
+    and block.bottom < block.top <= grid.second.stops.size
+}
+
+spec fn is_inside(block: Block, state: State) -> Bool {
+  block.left <= state.first < block.right and block.bottom <= state.second < block.top
+}
+
+spec fn is_block_of(grid: Grid, block: Block, conflict: Conflict) -> Bool {
+  fits(grid, block) and every state: State {
+    if is_on(grid, state) {
+      is_inside(block, state) == (pair_at(grid, state) == conflict)
     }
-}
-
-spec fn trial_at(reach: Reach, state: State) -> Int {
-  if state.first < reach.trials.size and state.second < reach.trials[state.first].size {
-    reach.trials[state.first][state.second]
-  } else {
-    -1
   }
 }
 
-spec fn is_reached(reach: Reach, state: State) -> Bool {
-  0 <= trial_at(reach, state) < reach.is_kept.size and reach.is_kept[trial_at(reach, state)]
+spec fn has_shape(grid: Grid, regions: [List<Region>]) -> Bool {
+  regions.size == grid.first.stops.size
+    and every column in regions { column.size == grid.second.stops.size }
 }
 
-spec fn count_unreached(reach: Reach) -> Int {
-  reach.trials.sum(column => column.count(trial => reach.is_kept.get(trial) != true))
+spec fn is_marked(regions: [List<Region>], state: State, region: Region) -> Bool {
+  state.first < regions.size
+    and state.second < regions[state.first].size
+    and regions[state.first][state.second] == region
 }
 
-// The only change is that the latest trial has reached some new states.
-spec fn only_adds(before: Reach, after: Reach) -> Bool {
-  after.is_kept == before.is_kept and every state: State {
-    trial_at(after, state) == trial_at(before, state)
-      or (not is_reached(before, state) and trial_at(after, state) == after.is_kept.size - 1)
+spec fn is_tried(grid: Grid, regions: [List<Region>], state: State, action: Action) -> Bool {
+  if not is_on(grid, state) { return false }
+  next = State { first: state.first + action.first, second: state.second + action.second }
+  is_marked(regions, next, :start_side) or not is_open_tick(grid, :all, state, next)
+}
+
+// The state isn't the goal, and all that can follow it are on the start's side.
+spec fn is_explored(grid: Grid, regions: [List<Region>], state: State) -> Bool {
+  state != goal_of(grid)
+    and is_tried(grid, regions, state, :both)
+    and is_tried(grid, regions, state, :first_only)
+    and is_tried(grid, regions, state, :second_only)
+}
+
+// The heads really can get to each state on the start's side, and the earlier ones are explored.
+spec fn is_explored_up_to(grid: Grid, regions: [List<Region>], first: Int, second: Int) -> Bool {
+  has_shape(grid, regions) and is_marked(regions, start, :start_side) and every state: State {
+    is_earlier = state.first < first or (state.first == first and state.second < second)
+    if is_marked(regions, state, :start_side) {
+      can_reach(grid, :all, state) and (is_explored(grid, regions, state) or not is_earlier)
+    }
   }
 }
 
-// The heads really can get to every state that's marked as reached.
-spec fn is_sound(grid: Grid, reach: Reach, obstacles: Obstacles) -> Bool {
-  every state: State {
-    if is_reached(reach, state) { can_reach(grid, obstacles, state) }
-  }
+spec fn has_start_side(grid: Grid, regions: [List<Region>]) -> Bool {
+  is_explored_up_to(grid, regions, grid.first.stops.size, 0)
 }
 
-spec fn is_ready(grid: Grid, reach: Reach, obstacles: Obstacles) -> Bool {
-  fits(grid, reach) and reach.is_kept[reach.is_kept.size - 1] and is_sound(grid, reach, obstacles)
-}
-
-spec fn is_tried(
+spec fn is_way_on(
   grid: Grid,
-  reach: Reach,
-  obstacles: Obstacles,
+  regions: [List<Region>],
   state: State,
   action: Action,
+  is_lifted: Bool,
 ) -> Bool {
   if not is_on(grid, state) { return false }
   next = State { first: state.first + action.first, second: state.second + action.second }
-  is_reached(reach, next) or not is_open_tick(grid, obstacles, state, next)
+  is_marked(regions, next, :goal_side)
+    and advances_or_waits(grid.first, state.first, next.first)
+    and advances_or_waits(grid.second, state.second, next.second)
+    and (is_lifted or keeps_clearance(grid, state, next))
 }
 
-// The state isn't the goal, and all that can follow it have been reached.
-spec fn is_explored(grid: Grid, reach: Reach, obstacles: Obstacles, state: State) -> Bool {
-  state != goal_of(grid)
-    and is_tried(grid, reach, obstacles, state, :both)
-    and is_tried(grid, reach, obstacles, state, :first_only)
-    and is_tried(grid, reach, obstacles, state, :second_only)
+spec fn has_way_on(grid: Grid, regions: [List<Region>], state: State, is_lifted: Bool) -> Bool {
+  state == goal_of(grid)
+    or is_way_on(grid, regions, state, :both, is_lifted)
+    or is_way_on(grid, regions, state, :first_only, is_lifted)
+    or is_way_on(grid, regions, state, :second_only, is_lifted)
 }
 
-// All that's left to explore is in this pair of moves, from column `first` and row `second` on.
-spec fn is_explored_up_to(
+spec fn is_settled_at(
   grid: Grid,
-  reach: Reach,
+  regions: [List<Region>],
   obstacles: Obstacles,
-  moves: Conflict,
+  state: State,
+) -> Bool {
+  is_marked(regions, state, :goal_side)
+    == has_way_on(grid, regions, state, not is_obstacle(grid, obstacles, state))
+}
+
+// The search has passed the columns from `right` on, and those from `left` on from `row` up.
+spec fn is_passed(state: State, left: Int, right: Int, row: Int) -> Bool {
+  state.first >= right or (state.first >= left and state.second >= row)
+}
+
+spec fn is_settled(
+  grid: Grid,
+  regions: [List<Region>],
+  obstacles: Obstacles,
+  left: Int,
+  right: Int,
+  row: Int,
+) -> Bool {
+  every state: State {
+    if is_on(grid, state) and is_passed(state, left, right, row) {
+      is_settled_at(grid, regions, obstacles, state)
+    }
+  }
+}
+
+// The same, partway through a block: its later columns are done, and `first` is from `second` up.
+spec fn is_settled_from(
+  grid: Grid,
+  regions: [List<Region>],
+  obstacles: Obstacles,
+  block: Block,
   first: Int,
   second: Int,
 ) -> Bool {
   every state: State {
-    is_left = is_in(grid, moves, state)
-      and (state.first > first or (state.first == first and state.second >= second))
-    if is_reached(reach, state) and not is_left { is_explored(grid, reach, obstacles, state) }
+    is_later = state.first > first or (state.first == first and state.second >= second)
+    if is_on(grid, state)
+        and (is_passed(state, block.left, block.right, block.top)
+          or (is_inside(block, state) and is_later)) {
+      is_settled_at(grid, regions, obstacles, state)
+    }
   }
 }
 
-spec fn is_complete(grid: Grid, reach: Reach, obstacles: Obstacles) -> Bool {
-  fits(grid, reach)
-    and is_reached(reach, start)
-    and is_sound(grid, reach, obstacles)
+// The pairs that still stand are those that were blamed, and those that are still to be tried.
+spec fn is_blamed_so_far(
+  grid: Grid,
+  blamed: [Conflict],
+  standing: SpecSet<Conflict>,
+  left: Int,
+  right: Int,
+  row: Int,
+) -> Bool {
+  are_needed(grid, blamed, :only(standing))
+    and (every conflict in blamed { standing.has(conflict) })
     and every state: State {
-      if is_reached(reach, state) { is_explored(grid, reach, obstacles, state) }
+      if is_on(grid, state) {
+        if is_passed(state, left, right, row) {
+          standing.has(pair_at(grid, state)) == blamed.has(pair_at(grid, state))
+        } else {
+          standing.has(pair_at(grid, state)) and not blamed.has(pair_at(grid, state))
+        }
+      }
     }
 }
 
@@ -149,18 +225,6 @@ proof fn fewer_obstacles(grid: Grid, more: Obstacles, fewer: Obstacles, state: S
   claim if can_reach(grid, more, state) { can_reach(grid, fewer, state) }
 }
 
-proof fn still_sound(grid: Grid, reach: Reach, more: Obstacles, fewer: Obstacles) {
-  require is_sound(grid, reach, more), includes(more, fewer)
-  claim is_sound(grid, reach, fewer)
-
-  // The route that reached a state is still open.
-  prove every state: State {
-    if is_reached(reach, state) { can_reach(grid, fewer, state) }
-  } by {
-    fewer_obstacles(grid, more, fewer, state)
-  }
-}
-
 proof fn still_needed(grid: Grid, blamed: [Conflict], more: Obstacles, fewer: Obstacles) {
   require includes(more, fewer), are_needed(grid, blamed, more), more is :only(_)
   claim are_needed(grid, blamed, fewer)
@@ -170,42 +234,104 @@ proof fn still_needed(grid: Grid, blamed: [Conflict], more: Obstacles, fewer: Ob
   }
 }
 
-proof fn still_explored(
+proof fn lifted_one_more(
   grid: Grid,
-  before: Reach,
-  after: Reach,
-  fewer: Obstacles,
-  more: Obstacles,
+  blamed: [Conflict],
+  standing: SpecSet<Conflict>,
+  block: Block,
+  conflict: Conflict,
 ) {
-  require only_adds(before, after), includes(more, fewer)
-  claim every state: State {
-    if is_explored(grid, before, fewer, state) { is_explored(grid, after, more, state) }
-  }
+  require is_block_of(grid, block, conflict)
+  require is_blamed_so_far(grid, blamed, standing, block.left, block.right, block.top)
+  claim is_blamed_so_far(
+    grid,
+    blamed,
+    standing.without(conflict),
+    block.left,
+    block.right,
+    block.bottom,
+  )
+
+  prove pair_at(grid, State { first: block.left, second: block.bottom }) == conflict
+
+  still_needed(grid, blamed, :only(standing), :only(standing.without(conflict)))
 }
 
-proof fn route_stays_in_reach(
+proof fn blamed_one_more(
   grid: Grid,
-  reach: Reach,
+  blamed: [Conflict],
+  standing: SpecSet<Conflict>,
+  block: Block,
+  conflict: Conflict,
+) {
+  require is_block_of(grid, block, conflict), is_needed(grid, :only(standing), conflict)
+  require is_blamed_so_far(grid, blamed, standing, block.left, block.right, block.top)
+  claim is_blamed_so_far(grid, blamed + [conflict], standing, block.left, block.right, block.bottom)
+
+  prove pair_at(grid, State { first: block.left, second: block.bottom }) == conflict
+}
+
+proof fn goal_side_finishes(
+  grid: Grid,
+  regions: [List<Region>],
+  obstacles: Obstacles,
+  state: State,
+) {
+  require is_on(grid, state), can_reach(grid, obstacles, state)
+  require has_way_on(grid, regions, state, not is_obstacle(grid, obstacles, state))
+  require every later: State {
+    if is_on(grid, later)
+        and later.first >= state.first
+        and later.second >= state.second
+        and later != state {
+      is_settled_at(grid, regions, obstacles, later)
+    }
+  }
+
+  claim can_finish(grid, obstacles)
+  decreases steps_left(grid, state)
+
+  if state == goal_of(grid) { return }
+  spec is_lifted = not is_obstacle(grid, obstacles, state)
+  spec next = if is_way_on(grid, regions, state, :both, is_lifted) {
+    State { first: state.first + 1, second: state.second + 1 }
+  } else if is_way_on(grid, regions, state, :first_only, is_lifted) {
+    State { first: state.first + 1, second: state.second }
+  } else {
+    State { first: state.first, second: state.second + 1 }
+  }
+
+  one_more_tick(grid, obstacles, state, next)
+  goal_side_finishes(grid, regions, obstacles, next)
+}
+
+proof fn route_misses_goal_side(
+  grid: Grid,
+  regions: [List<Region>],
   obstacles: Obstacles,
   route: [State],
   end: State,
 ) {
-  require is_complete(grid, reach, obstacles), leads_to(grid, obstacles, route, end)
-  claim is_reached(reach, end)
+  require is_marked(regions, start, :start_side), is_settled(grid, regions, obstacles, 0, 0, 0)
+  require leads_to(grid, obstacles, route, end)
+  claim not is_marked(regions, end, :goal_side)
 
   if route.size > 1 {
-    route_stays_in_reach(grid, reach, obstacles, route[..route.size - 1], route[route.size - 2])
+    route_misses_goal_side(grid, regions, obstacles, route[..route.size - 1], route[route.size - 2])
   }
 }
 
-proof fn complete_search_misses_nothing(grid: Grid, reach: Reach, obstacles: Obstacles) {
-  require is_complete(grid, reach, obstacles)
+proof fn start_side_is_cut_off(grid: Grid, regions: [List<Region>], obstacles: Obstacles) {
+  require is_marked(regions, start, :start_side), is_settled(grid, regions, obstacles, 0, 0, 0)
   claim not can_finish(grid, obstacles)
 
+  prove is_marked(regions, goal_of(grid), :goal_side)
   prove every route: Route {
-    if leads_to(grid, obstacles, route.states, goal_of(grid)) { is_reached(reach, goal_of(grid)) }
+    if leads_to(grid, obstacles, route.states, goal_of(grid)) {
+      not is_marked(regions, goal_of(grid), :goal_side)
+    }
   } by {
-    route_stays_in_reach(grid, reach, obstacles, route.states, goal_of(grid))
+    route_misses_goal_side(grid, regions, obstacles, route.states, goal_of(grid))
   }
 }
 
