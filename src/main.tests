@@ -1,4 +1,5 @@
 // These tests run the real main on a simulated machine.
+import tasks
 import server/scenarios { CommandResult, read_file, run_command, write_file }
 import ./model { Model, ticks_from }
 import ./samples
@@ -175,5 +176,30 @@ test "a grid that would need too much memory is refused before it's built" with 
     expect run_command("- --max-memory 1", input: fine)
       == refusal("a grid of 320 by 320 steps needs about 2 MB: {advice}")
     expect run_command("- --max-memory 2", input: fine).exit_code == 0
+  })
+}
+
+const allowed_megabytes = 2
+
+fn main_with_little_memory() -> u8 {
+  limits = tasks.Limits { memory: allowed_megabytes * 1_000_000 }
+  tasks.isolated(limits: limits, () => main()) catch _ { panic("the run needed more memory") }
+}
+
+// Schedules and draws a job, and returns the exit code.
+fn run_within_allowance(heads: [Text]) -> Int {
+  job = "clearance 10\nstep 100\n{heads.join("")}"
+  run_command("- --svg /dev/null --max-memory {allowed_megabytes}", input: job).exit_code
+}
+
+// A head that goes back and forth along x, and ends at `to`.
+fn shuttle(from: Int, to: Int, trips: Int) -> Text {
+  moves = "move x to {to}\nmove x to {from}\n".repeat(trips)
+  "head from_{from} size 100 100 start {from} 0\n{moves}move x to {to}\n"
+}
+
+test "the picture of a checkered chart is drawn within --max-memory" with scenarios {
+  scenarios.run(main_with_little_memory, autostart: false, () => {
+    expect run_within_allowance([shuttle(0, 100, 170), shuttle(300, 200, 170)]) == 1
   })
 }
