@@ -203,3 +203,32 @@ test "the picture of a checkered chart is drawn within --max-memory" with scenar
     expect run_within_allowance([shuttle(0, 100, 170), shuttle(300, 200, 170)]) == 1
   })
 }
+
+// Two heads, with paths that grow with `size`, and the exit code for them.
+fn growing_jobs(size: Int) -> List<(List<Text>, Int)> {
+  parked = shuttle(-300, -300, 0)
+  fine_move = "head fine size 100 100 start 0 0\nstep 1\nmove x to {size}\n"
+  [
+    ([fine_move, parked], 0),
+    ([fine_move, shuttle(size, size, 0)], 1),
+    ([shuttle(0, 100, size), parked], 0),
+    ([shuttle(0, 100, size), shuttle(400, -400, 0)], 1),
+    ([shuttle(0, 100, size), shuttle(300, 200, size)], 1),
+    ([shuttle(0, 100, size), shuttle(300, 200, size) + "move x to 300\n"], 0),
+  ]
+}
+
+test "a job of any shape is either refused, or stays within --max-memory" with scenarios {
+  set_time_limit(120s)
+  (shape, is_swapped) = (each(0..growing_jobs(1).size), each(false, true))
+  scenarios.run(main_with_little_memory, autostart: false, () => {
+    var size = 100
+    loop {
+      (heads, expected) = growing_jobs(size)[shape]
+      exit_code = run_within_allowance(if is_swapped { heads.reversed() } else { heads })
+      if exit_code == 2 and size > 100 { break }
+      expect exit_code == expected
+      size += size / 4
+    }
+  })
+}
