@@ -112,6 +112,7 @@ be caught at run time, and stop it with a panic.
 - That no schedule as quick has fewer waits, and which one is chosen if there's still a tie.
 - Refusing a bad option, a grid that's too large, or an `--svg` that would replace the job, and reporting
   lost output.
+- That a job which isn't refused stays within `--max-memory`. Tests grow jobs of several shapes under a cap.
 
 The search is also compared with a slow, separate model on thousands of random jobs. test/run.sh runs the
 built program on large grids, test/many_moves.sh times it on paths of very many moves, and slow/largest.sh

@@ -34,6 +34,7 @@ const output_lost: u8 = 3
 // Measured on large jobs, and rounded up.
 const bytes_per_state = 12
 const bytes_per_step = 128
+const bytes_per_move = 512
 
 type Failure { exit_code: u8, message: Text }
 
@@ -72,7 +73,10 @@ fn file_holds(path: Path, bytes: [u8]) -> Bool {
 // The grid grows with the product of the paths, so a slip in a step's size could fill any machine.
 fn refuse_oversized_grid(job: Job, max_memory: Megabytes) {
   (across, up) = (i128(count_steps(job.first)), i128(count_steps(job.second)))
-  bytes = (across + 1) * (up + 1) * bytes_per_state + (across + up) * bytes_per_step
+  moves = i128(job.first.moves.size + job.second.moves.size)
+  bytes = (across + 1) * (up + 1) * bytes_per_state
+    + (across + up) * bytes_per_step
+    + moves * bytes_per_move
   if bytes <= max_memory * 1_000_000 { return }
   need = "a grid of {across} by {up} steps needs about {(bytes + 999_999) / 1_000_000} MB"
   fail Failure { exit_code: bad_input, message: "{need}: use larger steps, or raise --max-memory" }
@@ -101,7 +105,7 @@ fn run(options: Options) -> u8 {
     read_job returned job and is_answer_to(job, chart.grid, route)
   }
 
-  claim before svg_chart.draw(job, chart, route) {
+  claim before svg_chart.draw(job, chart, route, _) {
     read_job returned job and is_answer_to(job, chart.grid, route)
   }
 
@@ -126,8 +130,7 @@ fn run(options: Options) -> u8 {
   }
 
   if options.svg is some(file) {
-    picture = svg_chart.draw(job, chart, route)
-    io.save_or_print(file.path(), add => add(picture)) catch e {
+    io.save_or_print(file.path(), add => svg_chart.draw(job, chart, route, add)) catch e {
       fail Failure { exit_code: output_lost, message: "the picture wasn't saved: {e}" }
     }
   }

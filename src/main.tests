@@ -2,7 +2,7 @@
 import tasks
 import server/scenarios { CommandResult, read_file, run_command, write_file }
 import ./model { Model, ticks_from }
-import ./samples
+import ./samples { shuttle }
 
 const panel_job: [u8] = embed "../examples/panel.job"
 
@@ -82,7 +82,9 @@ test "the exit code, the report and both charts are all about the job that was r
         stdout: "{words}\n{text_chart.draw(job, chart, route)}",
       }
 
-      expect read_file("out.svg") == svg_chart.draw(job, chart, route)
+      var picture = List<u8>()
+      svg_chart.draw(job, chart, route, piece => picture.extend(piece))
+      expect read_file("out.svg") == picture.utf8_lossy()
     }
   )
 }
@@ -189,13 +191,9 @@ fn main_with_little_memory() -> u8 {
 // Schedules and draws a job, and returns the exit code.
 fn run_within_allowance(heads: [Text]) -> Int {
   job = "clearance 10\nstep 100\n{heads.join("")}"
-  run_command("- --svg /dev/null --max-memory {allowed_megabytes}", input: job).exit_code
-}
-
-// A head that goes back and forth along x, and ends at `to`.
-fn shuttle(from: Int, to: Int, trips: Int) -> Text {
-  moves = "move x to {to}\nmove x to {from}\n".repeat(trips)
-  "head from_{from} size 100 100 start {from} 0\n{moves}move x to {to}\n"
+  result = run_command("- --svg /dev/null --max-memory {allowed_megabytes}", input: job)
+  expect result.stderr == "" or result.stderr.ends_with("raise --max-memory\n")
+  result.exit_code
 }
 
 test "the picture of a checkered chart is drawn within --max-memory" with scenarios {

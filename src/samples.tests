@@ -37,6 +37,12 @@ pub const one_lane = """
     move y to -30
   """
 
+// A head that goes back and forth along x, and ends at `to`.
+pub fn shuttle(from: Int, to: Int, trips: Int) -> Text {
+  moves = "move x to {to}\nmove x to {from}\n".repeat(trips)
+  "head from_{from} size 100 100 start {from} 0\n{moves}move x to {to}\n"
+}
+
 // A job on a table so small that the heads are often in each other's way. The origin is in its
 // middle, so that half of the positions are negative.
 pub fn random_job(seed: Int) -> Job {

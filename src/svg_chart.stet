@@ -13,11 +13,15 @@ const margin = 70
 const legend_width = 270
 const least_label_gap = 36.0
 
+// An outline is written out as a path once it has this many bytes.
+const outline_bytes = 16_384
+
 // A run of states in one column that have the same mark, from `bottom` up to but not including
 // `top`.
 data Run { mark: Mark, bottom: Size, top: Size }
 
-pub fn draw(job: Job, chart: Chart, route: List<State>?) -> Text {
+// Passes the picture to `add` in pieces, since the whole may be several times the chart's size.
+pub fn draw<E>(job: Job, chart: Chart, route: List<State>?, add: fn([u8]) fails E) {
   grid = chart.grid
   (width, height) = (2 * margin + plot_size + legend_width, 2 * margin + plot_size)
   schedule: Html = if route is some(states) { route_line(chart, states) } else { "" }
@@ -26,12 +30,15 @@ pub fn draw(job: Job, chart: Chart, route: List<State>?) -> Text {
     none => "no schedule exists"
   }
 
-  picture: Html = """
+  opening: Html = """
     <svg xmlns="http://www.w3.org/2000/svg" width="{width}" height="{height}" viewBox="0 0 {width} {height}" font-family="sans-serif" font-size="13">
     <rect width="{width}" height="{height}" fill="white"/>
     <g transform="translate({margin} {margin})">
     <text x="0" y="-28" font-size="18">{job.first.name} and {job.second.name}: {outcome}</text>
-    {regions(chart)}
+
+    """
+  closing: Html = """
+
     {axis_across(job.first, grid.first)}
     {axis_up(job.second, grid.second)}
     <rect width="{plot_size}" height="{plot_size}" fill="none" stroke="#334155"/>
@@ -42,38 +49,51 @@ pub fn draw(job: Job, chart: Chart, route: List<State>?) -> Text {
 
     """
 
-  // A name may hold these two characters, but XML forbids them even if they're escaped.
-  picture.into_text().replace("\u{fffe}", "\u{fffd}").replace("\u{ffff}", "\u{fffd}")
+  add(as_xml(opening))
+  draw_regions(chart, add)
+  add(as_xml(closing))
 }
 
-// One path for each kind of state, in a frame where a state is a unit square and y points up.
-fn regions(chart: Chart) -> Html {
+// A name may hold these two characters, but XML forbids them even if they're escaped.
+fn as_xml(markup: Html) -> Text {
+  markup.text().replace("\u{fffe}", "\u{fffd}").replace("\u{ffff}", "\u{fffd}")
+}
+
+// Paths for each kind of state, in a frame where a state is a unit square and y points up.
+fn draw_regions<E>(chart: Chart, add: fn([u8]) fails E) {
   (width, height) = (chart.grid.first.stops.size, chart.grid.second.stops.size)
-  var paths = List<Html>()
-  for mark, outline in outlines(chart) { paths.push("<path fill='{mark.color}' d='{outline}'/>") }
   (scale_x, scale_y) = (F64(plot_size) / F64(width), F64(plot_size) / F64(height))
-  """
+  frame: Html = """
     <rect width="{plot_size}" height="{plot_size}" fill="{Mark.safe.color}"/>
-    <g transform="translate(0 {plot_size}) scale({scale_x} -{scale_y})" shape-rendering="crispEdges">{paths}</g>
+    <g transform="translate(0 {plot_size}) scale({scale_x} -{scale_y})" shape-rendering="crispEdges">
     """
+  add(frame.text())
+  each_outline(chart, (mark, outline) => {
+    path: Html = "<path fill='{mark.color}' d='{outline}'/>"
+    add(path.text())
+  })
+
+  add("</g>")
 }
 
 // Covers the lost states with rectangles. Columns that are alike share theirs.
-fn outlines(chart: Chart) -> Map<Mark, Text> {
+fn each_outline<E>(chart: Chart, visit: fn(Mark, Str) fails E) {
   width = chart.grid.first.stops.size
   var outlines = Map<Mark, Text>(), left = 0, runs = lost_runs(chart, 0)
   for right in 1..=width {
     next_runs = if right < width { lost_runs(chart, right) } else { List<Run>() }
     if next_runs == runs { continue }
     for run in runs {
-      outlines.get_or_insert(run.mark, "").add("M{left} {run.bottom}H{right}V{run.top}H{left}z")
+      edit outline = outlines.get_or_insert(run.mark, "")
+      if outline.size >= outline_bytes { visit(run.mark, replace(edit outline, "")) }
+      outline.add("M{left} {run.bottom}H{right}V{run.top}H{left}z")
     }
 
     left = right
     runs = next_runs
   }
 
-  outlines
+  for mark, outline in outlines { visit(mark, outline) }
 }
 
 fn lost_runs(chart: Chart, first: Size) -> List<Run> {

@@ -5,36 +5,53 @@ import ./parser { parse_job }
 import ./route { quickest_route }
 import ./samples
 
+fn whole_picture(job: Job, chart: Chart, route: List<State>?) -> Text {
+  var picture = List<u8>()
+  draw(job, chart, route, piece => picture.extend(piece))
+  picture.into_text() else panic("a picture is UTF-8")
+}
+
 fn picture_of(text: Str) -> Text {
   job = parse_job(text)
   chart = Chart.new(Grid.new(job))
-  draw(job, chart, quickest_route(chart, start))
+  whole_picture(job, chart, quickest_route(chart, start))
 }
 
-test "the rectangles cover each lost state once, with its own mark" {
-  for seed in 0..300 {
-    chart = Chart.new(Grid.new(samples.random_job(seed)))
-    var painted = Map<State, Mark>()
-    for mark, outline in outlines(chart) {
-      for rectangle in outline.trim_suffix("z").split('z') {
-        numbers = rectangle.split_in(ascii_set("MHV ")).filter_map(word => word.to_int())
-        [left, bottom, right, top, _] = numbers else panic("a rectangle has five numbers")
-        for first in left..right {
-          for second in bottom..top {
-            expect not painted.has(State { first, second })
-            painted[State { first, second }] = mark
-          }
+// Checks that each lost state is covered once, with its own mark. Returns the number of outlines.
+fn check_rectangles(job: Job) -> Int {
+  chart = Chart.new(Grid.new(job))
+  var painted = Map<State, Mark>(), outline_count = 0
+  each_outline(chart, (mark, outline) => {
+    outline_count += 1
+    for rectangle in outline.trim_suffix("z").split('z') {
+      numbers = rectangle.split_in(ascii_set("MHV ")).filter_map(word => word.to_int())
+      [left, bottom, right, top, _] = numbers else panic("a rectangle has five numbers")
+      for first in left..right {
+        for second in bottom..top {
+          expect not painted.has(State { first, second })
+          painted[State { first, second }] = mark
         }
       }
     }
+  })
 
-    for first in 0..chart.grid.first.stops.size {
-      for second in 0..chart.grid.second.stops.size {
-        state = State { first, second }
-        expect (painted.get(state) else :safe) == mark_for(chart.outlook(state))
-      }
+  for first in 0..chart.grid.first.stops.size {
+    for second in 0..chart.grid.second.stops.size {
+      state = State { first, second }
+      expect (painted.get(state) else :safe) == mark_for(chart.outlook(state))
     }
   }
+
+  outline_count
+}
+
+test "the rectangles cover each lost state once, with its own mark" {
+  for seed in 0..300 { _ = check_rectangles(samples.random_job(seed)) }
+}
+
+test "no rectangle is lost or repeated where a mark takes several paths" {
+  heads = [samples.shuttle(0, 100, 70), samples.shuttle(300, 200, 70)]
+  expect check_rectangles(parse_job("clearance 10\nstep 100\n{heads.join("")}")) > Mark.all.size
 }
 
 test "the schedule runs from the bottom left to the top right, with a dot at its wait" {
@@ -129,7 +146,7 @@ test "each state has the color that the legend gives for its outlook" {
   for seed in 0..60 {
     job = samples.random_job(seed)
     (chart, model) = (Chart.new(Grid.new(job)), Model.new(job))
-    elements = elements_in(draw(job, chart, quickest_route(chart, start)))
+    elements = elements_in(whole_picture(job, chart, quickest_route(chart, start)))
     for first in 0..model.first.size {
       for second in 0..model.second.size {
         color = color_at(elements, middle_of(model, first, second))
@@ -148,7 +165,7 @@ test "the line passes through every state of the schedule, and has a dot where e
     job = samples.random_job(seed)
     (chart, model) = (Chart.new(Grid.new(job)), Model.new(job))
     route = quickest_route(chart, start)
-    elements = elements_in(draw(job, chart, route))
+    elements = elements_in(whole_picture(job, chart, route))
     line = elements.first_where(element => element.tag.starts_with("polyline"))
     expect (line is none) == (route is none)
     (some(states), some(polyline)) = (route, line) else continue
@@ -211,7 +228,7 @@ test "each axis names its head, and is labeled where that head's moves begin" {
   for seed in 0..200 {
     job = samples.random_job(seed)
     (chart, model) = (Chart.new(Grid.new(job)), Model.new(job))
-    elements = elements_in(draw(job, chart, none))
+    elements = elements_in(whole_picture(job, chart, none))
     across = elements.filter(element => element.attribute("text-anchor") == "middle")
     up = elements.filter(element => element.attribute("text-anchor") == "end")
     [title_across, title_up] = across.last_items(2) else panic("each axis has a title")
