@@ -325,6 +325,7 @@ proof fn start_side_is_cut_off(grid: Grid, regions: [List<Region>], obstacles: O
   require is_marked(regions, start, :start_side), is_settled(grid, regions, obstacles, 0, 0, 0)
   claim not can_finish(grid, obstacles)
 
+  // The goal is on its own side, and no route from the start gets to that side.
   prove is_marked(regions, goal_of(grid), :goal_side)
   prove every route: Route {
     if leads_to(grid, obstacles, route.states, goal_of(grid)) {
