@@ -9,7 +9,14 @@
 - **What does "neither head could finish" cover?** Taken literally, it leaves out the states in
   which one head can finish, and then stands in the other's way. Those are lost too, so the chart
   shows both kinds, with different marks. A head only counts as able to finish if the other can then
-  be somewhere that it may stop, so a deadlock may have a head that has already finished.
+  be somewhere that it may stop, so a deadlock may have a head that has already finished. The legend
+  still says "neither head can finish" there. The alternative is to mark those states `+`.
+- **May a head pause between two continuous moves?** The spec forbids a pause only during one, so it
+  may. To forbid that along one line, make them one move. A bead that turns a corner can't be written
+  that way, and may be paused at the corner. The alternative is to treat such moves as one.
+- **Should a job have to say where it ends?** It doesn't, so a file that's cut short among the second
+  head's moves may be scheduled as a shorter job, with no warning. Requiring a last line such as `end`
+  would catch that, and would refuse every job that's written today.
 
 ## Rules that must always hold
 1. The heads never come closer than the clearance, at a stop or at any instant of a move.
@@ -27,7 +34,6 @@
 - Heads that are exactly the clearance apart are clear.
 - Steps are equal to within 0.001 mm, since their ends are rounded toward the start of the move.
 - A move to where the head already is takes no steps, and keeps its number. A head may have no moves.
-- A head may wait between two continuous moves. To forbid that along one line, make them one move.
 - The blocking moves are one set that is enough to block the job, and there may be other such sets.
   It's one that the heads meet early, so mending it may uncover another blockage further on.
 - In that list, a head that stands between two moves is named by the move that it's about to make.
