@@ -1,22 +1,7 @@
 # Notes
 
 ## Open questions about the spec
-- **Are the gantries' beams obstacles too?** The spec speaks only of two rectangular heads, so only
-  those are kept apart. If one beam can't pass the other, give the heads the depth of their beams.
-- **How fast do the heads move?** The spec gives a step grid and no speeds. Both heads keep to one
-  clock, and a step takes one tick, at a steady speed. Acceleration and timing error aren't modeled,
-  so the clearance has to allow for them.
-- **What does "neither head could finish" cover?** Taken literally, it leaves out the states in
-  which one head can finish, and then stands in the other's way. Those are lost too, so the chart
-  shows both kinds, with different marks. A head only counts as able to finish if the other can then
-  be somewhere that it may stop, so a deadlock may have a head that has already finished. The legend
-  still says "neither head can finish" there. The alternative is to mark those states `+`.
-- **May a head pause between two continuous moves?** The spec forbids a pause only during one, so it
-  may. To forbid that along one line, make them one move. A bead that turns a corner can't be written
-  that way, and may be paused at the corner. The alternative is to treat such moves as one.
-- **Should a job have to say where it ends?** It doesn't, so a file that's cut short among the second
-  head's moves may be scheduled as a shorter job, with no warning. Requiring a last line such as `end`
-  would catch that, and would refuse every job that's written today.
+None.
 
 ## Rules that must always hold
 1. The heads never come closer than the clearance, at a stop or at any instant of a move.
@@ -27,10 +12,28 @@
    They're enough to block the job, and none of them could be left out.
 6. The chart marks a state as lost exactly when the heads can't both finish from it.
 7. If the heads wait where and as long as the list says, they follow that schedule.
+8. Heads that obey the interlocks never come closer than the clearance, and both finish, whatever
+   their speeds.
+9. No interlock holds a head partway through a continuous move.
+10. Heads that obey the interlocks and keep time follow the printed schedule, and no schedule that
+    interlocks could make safe is quicker.
+
+With `--interlocks`, rules 4 to 6 count only the schedules that interlocks could make safe.
 
 ## Other rules that a user would notice
+- Only the two heads are obstacles. If one beam can't pass the other, give the heads the depth of their
+  beams.
+- A head may wait between two continuous moves, so a bead that turns a corner may be paused there.
 - "Quickest" means the tick at which the later head finishes. Ties go to the fewest waits, and then to
   moving both heads, then the first, then the second, at the earliest tick where they differ.
+- With `--interlocks`, both heads step in one tick only if each one's whole step is clear of the other's
+  whole step and, if the other's move is continuous, of the rest of that move. The chart's marks and the
+  blocking moves go by that rule too.
+- The interlocks are the fewest that keep rules 8 to 10, so each wait is one. Among sets as small, each
+  stands as late in its head's path as it can, and then waits for as few of the other's steps as it can.
+- The first head's interlocks are listed first, and each head's go by step.
+- If there's no schedule with interlocks, the report and the picture's title say so in those terms,
+  since there may still be one without them.
 - Heads that are exactly the clearance apart are clear.
 - Steps are equal to within 0.001 mm, since their ends are rounded toward the start of the move.
 - A move to where the head already is takes no steps, and keeps its number. A head may have no moves.
