@@ -40,6 +40,36 @@ pub spec fn is_always_clear(a: Sweep, b: Sweep, clearance: Int) -> Bool {
   }
 }
 
+// A place for the center of each of two heads, in units of which `parts` make a micrometer.
+pub spec data Places { a_x: Int, a_y: Int, b_x: Int, b_y: Int, parts: Int }
+
+// The rule of clearance for heads that keep no time, so that each may be anywhere on its sweep.
+pub spec fn is_clear_anywhere(a: Sweep, b: Sweep, clearance: Int) -> Bool {
+  opaque
+  every places: Places {
+    if are_on(a, b, places) { is_clear_in(a.outline, b.outline, clearance, places) }
+  }
+}
+
+// This takes a sweep as the box around it, which is just the sweep if that's along an axis.
+spec fn are_on(a: Sweep, b: Sweep, places: Places) -> Bool {
+  places.parts > 0
+    and is_within(a.from.x, a.to.x, places.a_x, places.parts)
+    and is_within(a.from.y, a.to.y, places.a_y, places.parts)
+    and is_within(b.from.x, b.to.x, places.b_x, places.parts)
+    and is_within(b.from.y, b.to.y, places.b_y, places.parts)
+}
+
+spec fn is_within(from: Int, to: Int, at: Int, parts: Int) -> Bool {
+  parts * min(from, to) <= at <= parts * max(from, to)
+}
+
+spec fn is_clear_in(a: Outline, b: Outline, clearance: Int, places: Places) -> Bool {
+  gap_x = gap(2 * (places.a_x - places.b_x), places.parts * (a.width + b.width))
+  gap_y = gap(2 * (places.a_y - places.b_y), places.parts * (a.depth + b.depth))
+  squared(gap_x) + squared(gap_y) >= squared(places.parts * 2 * clearance)
+}
+
 spec fn between(from: Int, to: Int, instant: Instant) -> Int {
   instant.parts * from + instant.elapsed * (to - from)
 }
@@ -138,4 +168,27 @@ fn Encounter.is_separated(self, direction: Vector) -> Bool {
   width = nearest - x.abs() * @reach_x - y.abs() * @reach_y
   prove width == min(margin(self, x, y, @from), margin(self, x, y, @to))
   width > 0 and i128(width) * width >= i128(@clearance * @clearance) * (x * x + y * y)
+}
+
+// Returns true if every place on one sweep is clear of every place on the other. Heads move along
+// the axes, so each sweeps out a rectangle, and this measures between the two.
+pub fn stay_clear_at_any_speed(a: Sweep, b: Sweep, clearance: Length) -> Bool {
+  claim result == is_clear_anywhere(a, b, clearance)
+  claim never panics
+
+  apart_x = least_distance(a.from.x, a.to.x, b.from.x, b.to.x)
+  apart_y = least_distance(a.from.y, a.to.y, b.from.y, b.to.y)
+  gap_x = max(2 * apart_x - a.outline.width - b.outline.width, 0)
+  gap_y = max(2 * apart_y - a.outline.depth - b.outline.depth, 0)
+  gap_x * gap_x + gap_y * gap_y >= 4 * clearance * clearance
+}
+
+// The distance between two stretches of one axis, which is 0 if they overlap.
+fn least_distance(
+  a_from: Coordinate,
+  a_to: Coordinate,
+  b_from: Coordinate,
+  b_to: Coordinate,
+) -> Int {
+  max(max(min(a_from, a_to) - max(b_from, b_to), min(b_from, b_to) - max(a_from, a_to)), 0)
 }

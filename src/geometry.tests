@@ -71,3 +71,32 @@ test "agrees with measuring, wherever two heads cross on a small table" {
     }
   }
 }
+
+test "at any speed, a head can't follow another at exactly the clearance, but can pass beside it" {
+  expect not stay_clear_at_any_speed(sweep((0, 0), (50, 0)), sweep((15, 0), (65, 0)), 5)
+  expect stay_clear_at_any_speed(sweep((0, 0), (50, 0)), sweep((65, 0), (115, 0)), 5)
+  expect stay_clear_at_any_speed(sweep((0, 0), (50, 0)), sweep((50, 15), (0, 15)), 5)
+  expect not stay_clear_at_any_speed(sweep((0, 0), (50, 0)), sweep((50, 14), (0, 14)), 5)
+}
+
+test "at any speed, the largest numbers don't overflow" {
+  far = each(-max_length, max_length)
+  expect stay_clear_at_any_speed(standing(far, far), standing(-far, -far), max_length)
+  expect not stay_clear_at_any_speed(sweep((far, 0), (-far, 0)), sweep((0, far), (0, -far)), 1)
+}
+
+test "clear at any speed means clear wherever the other head stalls" {
+  for x in -8..=8 {
+    for y in -8..=8 {
+      for (along_x, along_y) in [(0, 0), (4, 0), (-3, 0), (0, 5), (0, -2)] {
+        outline = Outline { width: 1, depth: 2 }
+        a = Sweep { ..sweep((x, y), (x + along_x, y + along_y)), outline }
+        b = Sweep { ..sweep((0, 0), (0, 3)), outline: Outline { width: 2, depth: 4 } }
+        stalls = [0, 1, 2, 3].map(at => Sweep { ..standing(0, at), outline: b.outline })
+        is_clear = stalls.all(stalled => stay_clear(a, stalled, 3))
+        expect stay_clear_at_any_speed(a, b, 3) == is_clear
+        expect stay_clear_at_any_speed(b, a, 3) == is_clear
+      }
+    }
+  }
+}
