@@ -1,3 +1,4 @@
+import ./grid { Timing }
 import ./model { Model, Pair, ticks_from }
 import ./parser { parse_job }
 import ./samples
@@ -38,7 +39,7 @@ fn is_blocked_by(model: Model, conflicts: [Conflict]) -> Bool {
       counts = conflicts.has(Conflict { first_move: a.move, second_move: b.move })
       if (i, j) == (0, 0) and counts and model.collides((0, 0), (0, 0)) { return true }
       successors[(i, j)] =
-        model.neighbors((i, j)).filter(next => not (counts and model.collides((i, j), next)))
+        model.neighbors((i, j)).filter(next => not (counts and model.forbids((i, j), next)))
     }
   }
 
@@ -46,14 +47,15 @@ fn is_blocked_by(model: Model, conflicts: [Conflict]) -> Bool {
 }
 
 test "the named moves block the job by themselves, and each pair is needed for that" {
+  timing = each(Timing.all)
   var with_several = 0
   for seed in 0..2000 {
     job = samples.random_job(seed)
-    model = Model.new(job)
+    model = Model.new(job, timing)
     is_finished = ticks_from((0, 0), model.successors()).has(model.goal())
     if is_finished and not model.collides((0, 0), (0, 0)) { continue }
 
-    blamed = blocking_moves(Grid.new(job))
+    blamed = blocking_moves(Grid.new(job, timing))
     expect is_blocked_by(model, blamed)
     for left_out in blamed {
       expect not is_blocked_by(model, blamed.filter(each => each != left_out))

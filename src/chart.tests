@@ -1,4 +1,4 @@
-import ./grid { start }
+import ./grid { Timing, start }
 import ./model { Model, Pair, ticks_from }
 import ./parser { parse_job }
 import ./samples
@@ -38,10 +38,11 @@ fn model_outlook(model: Model, successors: Map<Pair, List<Pair>>, state: Pair) -
 }
 
 test "every state's outlook agrees with a search from that state" {
+  timing = each(Timing.all)
   var seen = Set<Outlook>()
   for seed in 0..300 {
     job = samples.random_job(seed)
-    (chart, model) = (Chart.new(Grid.new(job)), Model.new(job))
+    (chart, model) = (Chart.new(Grid.new(job, timing)), Model.new(job, timing))
     successors = model.successors()
     for (first, second), _ in successors {
       outlook = chart.outlook(State { first, second })

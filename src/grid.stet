@@ -1,10 +1,18 @@
 // The grid of joint positions, with the first head's progress across and the second's up, and the
 // rules for getting from one state to the next.
-import ./geometry { Length, Sweep, is_always_clear, stay_clear, sweep_ends_clear }
+import ./geometry {
+  Length, Point, Sweep, is_always_clear, is_clear_anywhere, stay_clear, stay_clear_at_any_speed,
+  sweep_ends_clear,
+}
 import ./job { Job, Side }
 import ./track { Track, is_track_of }
 
-pub data Grid { clearance: Length, first: Track, second: Track }
+pub data Grid { clearance: Length, first: Track, second: Track, timing: Timing }
+
+// What keeps the heads apart.
+pub type Timing =
+  | clock       // both keep time
+  | interlocks  // each is held until the other has got far enough, and may run at any speed
 
 // How many steps each head has taken.
 pub data State { first: Size, second: Size }
@@ -18,10 +26,15 @@ pub table Action | first: Size | second: Size {
   second_only    | 0           | 1
 }
 
-pub fn Grid.new(job: Job) -> Grid {
-  claim is_grid_of(job, result)
+pub fn Grid.new(job: Job, timing: Timing = :clock) -> Grid {
+  claim is_grid_of(job, result) and result.timing == timing
 
-  Grid { clearance: job.clearance, first: Track.new(job.first), second: Track.new(job.second) }
+  Grid {
+    clearance: job.clearance,
+    first: Track.new(job.first),
+    second: Track.new(job.second),
+    timing,
+  }
 }
 
 pub fn Grid.track(self, side: Side) -> read Track {
@@ -80,11 +93,15 @@ fn Grid.stays_clear(self, from: State, to: State) -> Bool {
   require @has(from), @has(to)
   claim result == keeps_clearance(self, from, to)
 
-  stay_clear(
-    sweep(@first, from.first, to.first),
-    sweep(@second, from.second, to.second),
-    @clearance,
-  )
+  (a, b) = (sweep(@first, from.first, to.first), sweep(@second, from.second, to.second))
+  if @timing == :clock { return stay_clear(a, b, @clearance) }
+  if from.first == to.first or from.second == to.second {
+    return stay_clear_at_any_speed(a, b, @clearance)
+  }
+
+  // Either head may stall on its step, while the other runs on to where it can be held.
+  stay_clear_at_any_speed(a, Sweep { ..b, to: @second.next_hold(to.second) }, @clearance)
+    and stay_clear_at_any_speed(Sweep { ..a, to: @first.next_hold(to.first) }, b, @clearance)
 }
 
 fn sweep(track: Track, from: Size, to: Size) -> Sweep {
@@ -111,7 +128,38 @@ pub spec fn keeps_clearance(grid: Grid, from: State, to: State) -> Bool {
       Sweep { outline: b.outline, from: b.stops[from.second].at, to: b.stops[to.second].at },
       grid.clearance,
     )
+    and (grid.timing == :clock or is_clear_without_a_clock(grid, from, to))
 }
+
+// Every place on one head's step is clear of every place on the other's. If both step, each step is
+// also clear of the rest of the other's continuous move.
+pub spec fn is_clear_without_a_clock(grid: Grid, from: State, to: State) -> Bool {
+  a = stretch(grid.first, from.first, to.first)
+  b = stretch(grid.second, from.second, to.second)
+  is_clear_anywhere(a, b, grid.clearance)
+    and (from.first == to.first
+      or from.second == to.second
+      or (is_clear_anywhere(a, unheld(grid.second, from.second, to.second), grid.clearance)
+        and is_clear_anywhere(unheld(grid.first, from.first, to.first), b, grid.clearance)))
+}
+
+// The way from one stop to another.
+pub spec fn stretch(track: Track, from: Int, to: Int) -> Sweep {
+  Sweep { outline: track.outline, from: place(track, from), to: place(track, to) }
+}
+
+// The same, and then the rest of the move if the head can't be held at `to`.
+pub spec fn unheld(track: Track, from: Int, to: Int) -> Sweep {
+  if track.stops.get(to) is some(stop)
+      and not stop.may_wait
+      and track.move_ends.get(stop.move) is some(end) {
+    Sweep { ..stretch(track, from, to), to: end }
+  } else {
+    stretch(track, from, to)
+  }
+}
+
+spec fn place(track: Track, steps: Int) -> Point { (track.stops.get(steps) else track.stops[0]).at }
 
 // A head takes exactly its next step, or else waits where it may.
 pub spec fn advances_or_waits(track: Track, from: Size, to: Size) -> Bool {

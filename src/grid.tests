@@ -9,15 +9,26 @@ test "a continuous move can't be paused, though its head may wait before it" {
   expect grid.allows(State { first: 1, second: 0 }, :first_only)
 }
 
+test "with interlocks, a step has to be clear of the rest of the other's continuous move" {
+  far_off = samples.crossing.replace("start 40 0", "start 40 20")
+  expect Grid.new(parse_job(far_off), :interlocks).allows(start, :both)
+
+  job = parse_job(far_off.replace(`"across"`, "continuous"))
+  expect Grid.new(job, :clock).allows(start, :both)
+  expect not Grid.new(job, :interlocks).allows(start, :both)
+  expect Grid.new(job, :interlocks).allows(start, :first_only)
+}
+
 test "nothing follows the goal" {
   grid = Grid.new(parse_job(samples.crossing))
   expect not grid.allows(grid.goal(), each(Action.all))
 }
 
 test "the grid allows just what the model does" {
+  timing = each(Timing.all)
   for seed in 0..500 {
     job = samples.random_job(seed)
-    (grid, model) = (Grid.new(job), Model.new(job))
+    (grid, model) = (Grid.new(job, timing), Model.new(job, timing))
     expect (grid.goal().first, grid.goal().second) == model.goal()
     for (first, second), successors in model.successors() {
       state = State { first, second }

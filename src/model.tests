@@ -1,13 +1,14 @@
 // A slow, plain version of the spec's rules, in floating point. It calls none of the program's
 // code.
+import ./grid { Timing }
 import ./job { Head, Job }
 
 pub data Place { x: Int, y: Int, move: Int, may_wait: Bool }
-pub data Model { job: Job, first: List<Place>, second: List<Place> }
+pub data Model { job: Job, timing: Timing, first: List<Place>, second: List<Place> }
 pub type Pair = (Int, Int)
 
-pub fn Model.new(job: Job) -> Model {
-  Model { job, first: places(job.first), second: places(job.second) }
+pub fn Model.new(job: Job, timing: Timing = :clock) -> Model {
+  Model { job, timing, first: places(job.first), second: places(job.second) }
 }
 
 fn places(head: Head) -> List<Place> {
@@ -34,6 +35,11 @@ fn Model.distance(self, from: Pair, to: Pair, share: F64) -> F64 {
   (a, b, next_a, next_b) = (@first[from.0], @second[from.1], @first[to.0], @second[to.1])
   x = F64(a.x - b.x) * (1.0 - share) + F64(next_a.x - next_b.x) * share
   y = F64(a.y - b.y) * (1.0 - share) + F64(next_a.y - next_b.y) * share
+  @gap(x, y)
+}
+
+// The distance from edge to edge, if the centers are this far apart.
+fn Model.gap(self, x: F64, y: F64) -> F64 {
   gap_x = max(x.abs() - F64(@job.first.outline.width + @job.second.outline.width) / 2.0, 0.0)
   gap_y = max(y.abs() - F64(@job.first.outline.depth + @job.second.outline.depth) / 2.0, 0.0)
   (gap_x * gap_x + gap_y * gap_y).sqrt()
@@ -48,6 +54,40 @@ pub fn Model.collides(self, from: Pair, to: Pair) -> Bool {
   }
 
   @distance(from, to, low) < F64(@job.clearance) - 1e-6
+}
+
+// Whether the heads can be too close if each is anywhere between two of its stops. This tries every
+// micrometer, so it only suits short steps.
+pub fn Model.may_collide(self, from: Pair, to: Pair) -> Bool {
+  (a, b, next_a, next_b) = (@first[from.0], @second[from.1], @first[to.0], @second[to.1])
+  for a_x in min(a.x, next_a.x)..=max(a.x, next_a.x) {
+    for a_y in min(a.y, next_a.y)..=max(a.y, next_a.y) {
+      for b_x in min(b.x, next_b.x)..=max(b.x, next_b.x) {
+        for b_y in min(b.y, next_b.y)..=max(b.y, next_b.y) {
+          if @gap(F64(a_x - b_x), F64(a_y - b_y)) < F64(@job.clearance) - 1e-6 { return true }
+        }
+      }
+    }
+  }
+
+  false
+}
+
+// Whether the clearance rules out a tick. With interlocks, two steps in one tick are checked
+// against each other, and against each later step of the other's continuous move.
+pub fn Model.forbids(self, from: Pair, to: Pair) -> Bool {
+  if @collides(from, to) { return true }
+  (i, j) = from
+  if @timing == :clock or to != (i + 1, j + 1) { return false }
+  steps_to_come(@first, i).any(later => @may_collide((later, j), (later + 1, j + 1)))
+    or steps_to_come(@second, j).any(later => @may_collide((i, later), (i + 1, later + 1)))
+}
+
+// A step, and the rest of its move if that's continuous.
+fn steps_to_come(places: [Place], step: Int) -> List<Int> {
+  var steps: List<Int> = [step]
+  while not places[step + steps.size].may_wait { steps.push(step + steps.size) }
+  steps
 }
 
 // The states that could come next if there were no collisions.
@@ -66,7 +106,7 @@ pub fn Model.successors(self) -> Map<Pair, List<Pair>> {
   var successors = Map<Pair, List<Pair>>()
   for i in 0..@first.size {
     for j in 0..@second.size {
-      successors[(i, j)] = @neighbors((i, j)).filter(next => not @collides((i, j), next))
+      successors[(i, j)] = @neighbors((i, j)).filter(next => not @forbids((i, j), next))
     }
   }
 

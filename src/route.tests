@@ -1,11 +1,13 @@
-import ./grid { start }
+import ./grid { Timing, start }
 import ./job { Job }
 import ./model { Model, Pair, ticks_from }
 import ./parser { parse_job }
 import ./samples
 import ./waits { list_waits }
 
-fn route_for(job: Job) -> List<State>? { quickest_route(Chart.new(Grid.new(job)), start) }
+fn route_for(job: Job, timing: Timing = :clock) -> List<State>? {
+  quickest_route(Chart.new(Grid.new(job, timing)), start)
+}
 
 test "one head gives way at a crossing" {
   route = route_for(parse_job(samples.crossing)) else panic("the heads can take turns")
@@ -21,13 +23,14 @@ test "heads that have no moves are finished, unless they're too close" {
 }
 
 test "the route is legal in the model, and as quick as the model's search" {
+  timing = each(Timing.all)
   var with_waits = 0, blocked = 0
   for seed in 0..2000 {
     job = samples.random_job(seed)
-    model = Model.new(job)
+    model = Model.new(job, timing)
     successors = model.successors()
     least = ticks_from((0, 0), successors).get(model.goal())
-    route = route_for(job) else {
+    route = route_for(job, timing) else {
       expect least is none or model.collides((0, 0), (0, 0))
       blocked += 1
       continue
@@ -90,11 +93,12 @@ fn model_best_rank(model: Model) -> Rank {
 }
 
 test "no route that's as quick has fewer waits, and a tie goes to moving early" {
+  timing = each(Timing.all)
   for seed in 0..2000 {
     job = samples.random_job(seed)
-    route = route_for(job) else continue
+    route = route_for(job, timing) else continue
     pairs = route.map(state => (Int(state.first), Int(state.second)))
     ticks = List.filled_by(pairs.size - 1, tick => movers(pairs[tick], pairs[tick + 1]))
-    expect (list_waits(route).size, ticks) == model_best_rank(Model.new(job))
+    expect (list_waits(route).size, ticks) == model_best_rank(Model.new(job, timing))
   }
 }

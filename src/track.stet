@@ -8,9 +8,13 @@ import ./job { Head, Move }
 // which is one past the last move once it has finished.
 pub data Stop { at: Point, move: Size, may_wait: Bool }
 
-// stops[n] is where the head is after n steps.
-pub type Track { pub readonly outline: Outline, pub readonly stops: List<Stop> }
-  where stops.size > 0
+// stops[n] is where the head is after n steps, and move_ends[index] is where that move ends.
+pub type Track {
+  pub readonly outline: Outline,
+  pub readonly stops: List<Stop>,
+  pub readonly move_ends: List<Point>,
+} where stops.size > 0
+  claim every stop in @stops { stop.may_wait or stop.move < @move_ends.size }
   claim @stops[@stops.size - 1].may_wait
   claim every later in 0..@stops.size {
     every earlier in 0..later { @stops[earlier].move <= @stops[later].move }
@@ -24,7 +28,7 @@ pub fn Track.new(head: Head) -> Track {
     stop.may_wait == not is_inside_continuous_move(head, result.stops, n)
   }
 
-  var stops = List<Stop>(), from = head.start
+  var stops = List<Stop>(), move_ends = List<Point>(), from = head.start
   for index, move in head.moves {
     invariant from == position_before(head, index) and stops.size == steps_before(head, index)
 
@@ -45,11 +49,12 @@ pub fn Track.new(head: Head) -> Track {
       stops.push(Stop { at, move: index, may_wait: step == 0 or not move.is_continuous })
     }
 
+    move_ends.push(to)
     from = to
   }
 
   stops.push(Stop { at: from, move: head.moves.size, may_wait: true })
-  Track { outline: head.outline, stops }
+  Track { outline: head.outline, stops, move_ends }
 }
 
 spec fn is_inside_continuous_move(head: Head, stops: [Stop], n: Int) -> Bool {
@@ -60,6 +65,15 @@ spec fn is_inside_continuous_move(head: Head, stops: [Stop], n: Int) -> Bool {
 }
 
 pub fn Track.step_count(self) -> Size { @stops.size - 1 }
+
+// Where a head that has taken `steps` steps can be held: right there, or else at the end of the
+// continuous move that it's partway through.
+pub fn Track.next_hold(self, steps: Size) -> Point {
+  require steps < @stops.size
+
+  stop = @stops[steps]
+  if stop.may_wait { stop.at } else { @move_ends[stop.move] }
+}
 
 // The number of steps in a head's track, found without building it.
 pub fn count_steps(head: Head) -> Int {
@@ -152,4 +166,6 @@ pub spec fn is_track_of(head: Head, track: Track) -> Bool {
     and track.stops[last].at == position_before(head, head.moves.size)
     and track.stops[last].move == head.moves.size
     and track.stops[last].may_wait
+    and track.move_ends.size == head.moves.size
+    and every index, end in track.move_ends { end == position_before(head, index + 1) }
 }

@@ -22,6 +22,16 @@ test "a move is cut into equal steps, and a continuous one has no waits inside i
   ]
 }
 
+test "a head that's partway through a continuous move can't be held until that move ends" {
+  track = Track.new(head_with([
+    Move { axis: :x, target: 20, step: 10 },
+    Move { axis: :y, target: 0, step: 10 },
+    Move { axis: :x, target: 50, step: 10, is_continuous: true },
+    Move { axis: :x, target: 30, step: 10, is_continuous: true },
+  ]))
+  expect List.filled_by(8, steps => track.next_hold(steps).x) == [0, 10, 20, 50, 50, 50, 30, 30]
+}
+
 test "a head that goes nowhere has one stop" {
   expect Track.new(head_with([])).step_count() == 0
   expect Track.new(head_with([Move { axis: :x, target: 0, step: 1 }])).step_count() == 0
