@@ -104,7 +104,7 @@ fn Grid.stays_clear(self, from: State, to: State) -> Bool {
     and stay_clear_at_any_speed(Sweep { ..a, to: @first.next_hold(to.first) }, b, @clearance)
 }
 
-fn sweep(track: Track, from: Size, to: Size) -> Sweep {
+pub fn sweep(track: Track, from: Size, to: Size) -> Sweep {
   require from < track.stops.size, to < track.stops.size
 
   Sweep { outline: track.outline, from: track.stops[from].at, to: track.stops[to].at }

@@ -19,6 +19,10 @@ pub fn Job.head(self, side: Side) -> read Head {
   if side == :first { @first } else { @second }
 }
 
+pub fn Side.other(self) -> Side {
+  if self == :first { :second } else { :first }
+}
+
 // People read and write millimeters. Its units are the micrometers that the program counts in.
 pub type Millimeters = Decimal(3)
 

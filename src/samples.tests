@@ -73,6 +73,30 @@ fn random_head(name: Str, line_number: Int, edit rng: random.Rng) -> Head {
 
 fn random_coordinate(edit rng: random.Rng) -> Coordinate { rng.below(20) - 10 }
 
+// A random job of many moves and few steps, by small heads whose paths cross again and again.
+pub fn busy_job(seed: Int) -> Job {
+  var rng = random.new(u64(seed))
+  first = busy_head("a", 2, edit rng)
+  second = busy_head("b", 3 + 2 * first.moves.size, edit rng)
+  Job { clearance: 1, first, second }
+}
+
+fn busy_head(name: Str, line_number: Int, edit rng: random.Rng) -> Head {
+  var moves = List<Move>()
+  for index in 0..2 + rng.below(5) {
+    moves.push(Move {
+      axis: if index % 2 == 0 { :x } else { :y },
+      target: rng.below(11) - 5,
+      step: 2 + rng.below(3),
+      is_continuous: rng.below(3) == 0,
+      line_number: line_number + 2 * (index + 1),
+    })
+  }
+
+  outline = Outline { width: 1 + rng.below(2), depth: 1 }
+  Head { name, outline, start: Point { x: rng.below(11) - 5, y: rng.below(11) - 5 }, moves }
+}
+
 // The same job on a larger table. Its steps are as long as before, so there are more of them.
 pub fn enlarged(job: Job, scale: Int) -> Job {
   var result = Job { ..job, clearance: job.clearance * scale }
