@@ -55,13 +55,43 @@ Numbers are millimeters, with up to three decimal places, and at most 100 m. Siz
 clearance have to be above zero. A `#` starts a comment. Lines end with LF or CR LF, and any other kind
 of line break is refused, even in a comment.
 
+A job has no end line, so a file that's cut short may be read as a shorter job, with no warning. Check
+that the whole file has arrived before you trust its schedule.
+
 ## Following a schedule
 Both heads start at tick 0, and keep to one clock. Each move is cut into the fewest equal steps that
 `step` allows, and a step takes one tick, at a steady speed. A head takes a step in every tick, unless
 the list has it waiting. A head that has finished stays where it is, and is still an obstacle.
 
 The schedule may pass at exactly the clearance, so a head has to be neither early nor late. Add the
-machine's timing and position error to the clearance.
+machine's timing and position error to the clearance, or use interlocks.
+
+## Interlocks
+Real heads run late. `--interlocks` gives holds that keep them apart whatever their speeds, even if one
+stalls within a step or a continuous move. For the job above, it adds this after the waiting points.
+
+    Interlocks:
+    Head    Step    X    Y  Until step  Its X  Its Y  Where
+    router     8  300  400          21    350    200  during move 2 (line 7)
+    router     9  300  350          22    350    150  during move 2 (line 7)
+
+To run a machine from that table:
+1. Set every row in the controller. Once that head has taken `Step` steps, and is at `X` and `Y`, hold it
+   until the other head has finished `Until step` steps, and so has reached `Its X` and `Its Y`. If the
+   other has already got that far, there's no need to stop.
+2. Go by the count of steps, since a path may pass the same place twice. A step that has only begun
+   doesn't count, and a head has to be able to stop at its row's place without overshooting.
+3. Start both heads, and otherwise let them run. Don't set the waiting points, since each is an interlock
+   too. Heads that keep time then follow the printed schedule, and late ones finish later.
+
+Keep the rows at which no head would wait, since they're for when one is late. Both heads may have rows,
+even when neither has to wait. A head that follows closely behind the other may need an interlock at every
+step. Position error still has to be added to the clearance.
+
+With interlocks, both heads step in one tick only if each one's whole step is clear of the other's whole
+step and, if the other's move is continuous, of the rest of that move. The chart and the blocking moves go
+by that rule too. So the schedule may be slower, as this one is by a tick, and a job that the clock allows
+may have none.
 
 ## The chart
 The first head's steps go across, and the second's go up.

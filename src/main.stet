@@ -3,7 +3,7 @@ import cli
 import io
 import system
 import ./chart { Chart }
-import ./grid { Grid, State, is_grid_of, is_way_to_finish, start }
+import ./grid { Grid, State, Timing, is_grid_of, is_way_to_finish, start }
 import ./job { Job }
 import ./parser { parse_job }
 import ./report
@@ -14,8 +14,9 @@ import ./track { count_steps }
 
 // Schedules the pauses that keep two heads apart on one table.
 data Options {
-  job: cli.FileOrDash,           // the job file, or - for standard input
-  svg: cli.File?,                // also save the chart as a picture, with every state in it
+  job: cli.FileOrDash,  // the job file, or - for standard input
+  interlocks: Bool,  // schedule for heads that may run late, and list where to hold each
+  svg: cli.File?,  // also save the chart as a picture, with every state in it
   max_memory: Megabytes = 4000,  // refuse a grid that would need more than this
 }
 
@@ -23,7 +24,11 @@ data Options {
 type Megabytes = Int where 1 <= it <= 500_000
 
 Options is cli.Cli {
-  job as "JOB", svg as "--svg FILE", max_memory as "--max-memory MB"
+  job as "JOB", interlocks as "--interlocks", svg as "--svg FILE", max_memory as "--max-memory MB"
+}
+
+fn Options.timing(self) -> Timing {
+  if @interlocks { :interlocks } else { :clock }
 }
 
 const scheduled: u8 = 0
@@ -83,8 +88,9 @@ fn refuse_oversized_grid(job: Job, max_memory: Megabytes) {
 }
 
 // Whether this is a quickest schedule for the job, or is none because the job has no schedule.
-spec fn is_answer_to(job: Job, grid: Grid, answer: List<State>?) -> Bool {
+spec fn is_answer_to(job: Job, options: Options, grid: Grid, answer: List<State>?) -> Bool {
   is_grid_of(job, grid)
+    and (grid.timing == :interlocks) == options.interlocks
     and (if answer is some(route) { is_way_to_finish(grid, start, route) } else { true })
     and every other: List<State> {
       if is_way_to_finish(grid, start, other) { answer is some(route) and route.size <= other.size }
@@ -94,19 +100,19 @@ spec fn is_answer_to(job: Job, grid: Grid, answer: List<State>?) -> Bool {
 fn run(options: Options) -> u8 {
   // All that's reported or drawn is the answer to the job that was read.
   claim before report.describe_schedule(job, grid, route) {
-    read_job returned job and is_answer_to(job, grid, route)
+    read_job returned job and is_answer_to(job, options, grid, route)
   }
 
   claim before report.describe_blockage(job, grid) {
-    read_job returned job and is_answer_to(job, grid, none)
+    read_job returned job and is_answer_to(job, options, grid, none)
   }
 
   claim before text_chart.draw(job, chart, route) {
-    read_job returned job and is_answer_to(job, chart.grid, route)
+    read_job returned job and is_answer_to(job, options, chart.grid, route)
   }
 
   claim before svg_chart.draw(job, chart, route, _) {
-    read_job returned job and is_answer_to(job, chart.grid, route)
+    read_job returned job and is_answer_to(job, options, chart.grid, route)
   }
 
   claim if succeeds {
@@ -118,7 +124,7 @@ fn run(options: Options) -> u8 {
 
   job = read_job(options)
   refuse_oversized_grid(job, options.max_memory)
-  chart = Chart.new(Grid.new(job))
+  chart = Chart.new(Grid.new(job, options.timing()))
   route = quickest_route(chart, start)
   text: Text = match route {
     some(states) => report.describe_schedule(job, chart.grid, states)

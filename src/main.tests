@@ -5,6 +5,7 @@ import ./model { Model, ticks_from }
 import ./samples { shuttle }
 
 const panel_job: [u8] = embed "../examples/panel.job"
+const interlock_cases = embed "golden/interlocks/"
 
 fn with_tool(scene: fn()) {
   scenarios.run(main, autostart: false, files: [("crossing.job", samples.crossing)], scene)
@@ -65,10 +66,11 @@ test "says when the heads start or finish too close" with scenarios {
 
 test "the exit code, the report and both charts are all about the job that was read"
     with scenarios {
+  (option, timing) = each(("", Timing.clock), (" --interlocks", Timing.interlocks))
   with_tool(
     () => for seed in 0..40 {
       job = samples.random_job(seed)
-      (chart, model) = (Chart.new(Grid.new(job)), Model.new(job))
+      (chart, model) = (Chart.new(Grid.new(job, timing)), Model.new(job, timing))
       can_finish = ticks_from((0, 0), model.successors()).has(model.goal())
         and not model.collides((0, 0), (0, 0))
       route = quickest_route(chart, start)
@@ -77,7 +79,7 @@ test "the exit code, the report and both charts are all about the job that was r
         none => report.describe_blockage(job, chart.grid)
       }
 
-      expect run_command("- --svg out.svg", input: samples.job_text(job)) == CommandResult {
+      expect run_command("- --svg out.svg{option}", input: samples.job_text(job)) == CommandResult {
         exit_code: if can_finish { 0 } else { 1 },
         stdout: "{words}\n{text_chart.draw(job, chart, route)}",
       }
@@ -100,6 +102,32 @@ test "the example prints what README.md shows" with scenarios {
       Head    Step    X    Y  Stop at tick  Go at tick  Where
       router     8  300  400             8          20  during move 2 (line 7)
       """)
+  })
+}
+
+fn case_file(name: Str) -> Text {
+  if name == "panel.job" { return panel_job.utf8_lossy() }
+  file = interlock_cases.first_where(each => each.0 == name) else panic("the case has that file")
+  file.1.utf8_lossy()
+}
+
+test "--interlocks prints the schedule, its interlocks and its chart" with scenarios {
+  name = each("cross", "apart", "early", "follow", "turns", "panel")
+  with_tool(() => {
+    expect run_command("- --interlocks", input: case_file("{name}.job"))
+      == CommandResult { exit_code: 0, stdout: case_file("{name}.out") }
+  })
+}
+
+test "a job that only the clock allows has no schedule with interlocks" with scenarios {
+  with_tool(() => {
+    write_file("clock.job", case_file("clock.job"))
+    expect run_command("clock.job")
+      == CommandResult { exit_code: 0, stdout: case_file("clock_without.out") }
+    expect run_command("clock.job --interlocks --svg out.svg")
+      == CommandResult { exit_code: 1, stdout: case_file("clock.out") }
+    expect read_file("out.svg") is some(picture)
+      and picture.contains("no schedule exists with interlocks")
   })
 }
 

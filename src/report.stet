@@ -3,6 +3,7 @@ import unicode
 import ./blocking { blocking_moves }
 import ./chart { fewest_ticks }
 import ./grid { Grid, State, start }
+import ./interlocks { Interlock, list_interlocks }
 import ./job { Head, Job, Side, in_millimeters }
 import ./track { Track }
 import ./waits { Wait, list_waits }
@@ -19,8 +20,16 @@ pub fn describe_schedule(job: Job, grid: Grid, route: [State]) -> Text {
     text.add("{wait_count.with_noun("wait", "waits")}, done at tick {finish.with_commas()}\n")
   }
 
-  if waits.is_empty() { return text + "\nNeither head has to wait.\n" }
-  text + "\nWaiting points:\n" + wait_table(job, grid, waits)
+  if waits.is_empty() {
+    text.add("\nNeither head has to wait.\n")
+  } else {
+    text.add("\nWaiting points:\n" + wait_table(job, grid, waits))
+  }
+
+  if grid.timing == :clock { return text }
+  interlocks = list_interlocks(grid, route)
+  if interlocks.is_empty() { return text + "\nNo interlocks are needed.\n" }
+  text + "\nInterlocks:\n" + interlock_table(job, grid, interlocks)
 }
 
 fn wait_table(job: Job, grid: Grid, waits: [Wait]) -> Text {
@@ -42,6 +51,27 @@ fn wait_table(job: Job, grid: Grid, waits: [Wait]) -> Text {
   unicode.format_table(rows, [:left, :right, :right, :right, :right, :right])
 }
 
+fn interlock_table(job: Job, grid: Grid, interlocks: [Interlock]) -> Text {
+  var rows: List<List<Text>> = [["Head", "Step", "X", "Y", "Until step", "Its X", "Its Y", "Where"]]
+  for interlock in interlocks {
+    (head, track) = (job.head(interlock.side), grid.track(interlock.side))
+    at = track.stops[interlock.steps].at
+    other_at = grid.track(interlock.side.other()).stops[interlock.until].at
+    rows.push([
+      head.name,
+      "{interlock.steps}",
+      in_millimeters(at.x),
+      in_millimeters(at.y),
+      "{interlock.until}",
+      in_millimeters(other_at.x),
+      in_millimeters(other_at.y),
+      place_in_path(head, track, interlock.steps),
+    ])
+  }
+
+  unicode.format_table(rows, [:left, :right, :right, :right, :right, :right, :right])
+}
+
 fn place_in_path(head: Head, track: Track, steps: Size) -> Text {
   index = track.stops[steps].move
   has_begun = steps > 0 and track.stops[steps - 1].move == index
@@ -51,7 +81,8 @@ fn place_in_path(head: Head, track: Track, steps: Size) -> Text {
 pub fn describe_blockage(job: Job, grid: Grid) -> Text {
   proved require fewest_ticks(grid, start) is none
 
-  var text = "No schedule exists on this step grid.\n"
+  kind = if grid.timing == :interlocks { " with interlocks" } else { "" }
+  var text = "No schedule{kind} exists on this step grid.\n"
   if not grid.is_clear(start) { text.add("The heads are too close where they start.\n") }
   if not grid.is_clear(grid.goal()) { text.add("The heads are too close where they finish.\n") }
   text.add("\nBlocking moves:\n")

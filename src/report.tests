@@ -1,5 +1,6 @@
 import ./chart { Chart }
 import ./grid { start }
+import ./machine { Hold, Machine }
 import ./model { Model, Place }
 import ./parser { parse_job }
 import ./route { quickest_route }
@@ -105,6 +106,10 @@ fn follow_printed_waits(model: Model, rows: [List<Str>]) -> [Int; 2] {
   done_at
 }
 
+fn rows_in(text: Str) -> List<List<Str>> {
+  (text.cut_text("Where\n").1 else "").lines().map(line => line.words().list())
+}
+
 fn number(word: Str) -> Int { word.to_int() else panic("the cell holds a number") }
 fn counted(count: Int, noun: Str) -> Text { "{count} {noun}{if count == 1 { "" } else { "s" }}" }
 
@@ -116,7 +121,7 @@ test "heads that follow the printed waits stay clear, and finish when the report
     route = quickest_route(chart, start) else continue
     (report, model) = (describe_schedule(job, chart.grid, route), Model.new(job))
     lines = report.lines()
-    rows = (report.cut_text("Where\n").1 else "").lines().map(line => line.words().list())
+    rows = rows_in(report)
     expect rows.map(row => number(row[4])).is_sorted()
 
     done_at = follow_printed_waits(model, rows)
@@ -136,6 +141,53 @@ test "heads that follow the printed waits stay clear, and finish when the report
   }
 
   expect not all_rows.any(row => row.contains("during") and row.contains("continuous"))
+}
+
+// Reads one row of the table of interlocks, and checks its other cells against the model.
+fn read_hold(model: Model, row: [Str]) -> Hold {
+  hold = Hold {
+    head: if row[0] == "a" { 0 } else { 1 },
+    steps: number(row[1]),
+    until: number(row[4]),
+  }
+
+  head = [model.job.first, model.job.second][hold.head]
+  (own, other) = if hold.head == 0 {
+    (model.first, model.second)
+  } else {
+    (model.second, model.first)
+  }
+
+  (here, there) = (own[hold.steps], other[hold.until])
+  expect row[0] == head.name and here.may_wait
+  for (column, micrometers) in [(2, here.x), (3, here.y), (5, there.x), (6, there.y)] {
+    expect row[column].to_float() == F64(micrometers) / 1000.0
+  }
+
+  expect row[7..].join(" ") == place_words(head, own, hold.steps)
+  hold
+}
+
+test "heads that obey the printed interlocks are safe, and on time they keep the printed waits" {
+  var row_counts = [0, 0]
+  for seed in 0..2000 {
+    job = if seed % 2 == 0 { samples.random_job(seed) } else { samples.busy_job(seed) }
+    chart = Chart.new(Grid.new(job, :interlocks))
+    route = quickest_route(chart, start) else continue
+    (report, model, machine) =
+      (describe_schedule(job, chart.grid, route), Model.new(job), Machine.new(job))
+    (above, table) = report.trim_suffix("\nNo interlocks are needed.\n").cut_text("\nInterlocks:\n")
+    expect above == describe_schedule(job, Grid.new(job, :clock), route) and above != report
+
+    holds = rows_in(table else "").map(row => read_hold(model, row))
+    expect holds.size == list_interlocks(chart.grid, route).size
+    expect holds.is_empty() == (table is none)
+    expect machine.will_do(holds, route.map(state => (Int(state.first), Int(state.second))))
+    _ = follow_printed_waits(model, rows_in(above))
+    for hold in holds { row_counts[hold.head] += 1 }
+  }
+
+  expect row_counts.all(count => count >= 100)
 }
 
 fn blocker_words(head: Head, index: Int) -> Text {

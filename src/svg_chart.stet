@@ -27,6 +27,7 @@ pub fn draw<E>(job: Job, chart: Chart, route: List<State>?, add: fn([u8]) fails 
   schedule: Html = if route is some(states) { route_line(chart, states) } else { "" }
   outcome: Text = match route {
     some(states) => "both finish in {(states.size - 1).with_noun("tick", "ticks")}"
+    none if grid.timing == :interlocks => "no schedule exists with interlocks"
     none => "no schedule exists"
   }
 
