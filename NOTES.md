@@ -45,5 +45,6 @@ With `--interlocks`, rules 4 to 6 count only the schedules that interlocks could
 - `--svg` replaces an existing file, unless that holds the very job that was read, whether by name or
   from standard input. The picture is saved even if there's no schedule.
 - `--max-memory` goes by an estimate from the numbers of states, steps and moves. The job is read
-  first, so a huge job file, or very long names and labels, can take more.
+  first, so a huge job file, or very long names and labels, can take more. With `--interlocks`, the
+  estimate also allows for the longest table that the job could need, with its names and labels.
 - The picture shows U+FFFE or U+FFFF in a head's name as U+FFFD, since XML forbids those two.

@@ -1,5 +1,5 @@
 #!/bin/sh
-# Runs the built program, $PROGRAM, on grids near the default --max-memory. It takes about a minute
+# Runs the built program, $PROGRAM, on grids near the default --max-memory. It takes about two minutes
 # and 3 GB, and writes into the current folder.
 set -eu
 
@@ -12,6 +12,9 @@ lane_job() {
 
 lane_job 'y to 30' 'y to -30' | "$PROGRAM" - --svg chart.svg > out
 grep -qF 'Both heads finish in 28,574 ticks.' out
+
+lane_job 'y to 30' 'y to -30' | "$PROGRAM" - --interlocks --svg chart.svg > out
+grep -qxF 'Interlocks:' out
 
 code=0
 lane_job 'x to 50' 'x to 60' | "$PROGRAM" - --svg chart.svg > out || code=$?

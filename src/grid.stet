@@ -93,8 +93,18 @@ fn Grid.stays_clear(self, from: State, to: State) -> Bool {
   require @has(from), @has(to)
   claim result == keeps_clearance(self, from, to)
 
+  if @timing == :interlocks { return @stays_clear_without_a_clock(from, to) }
+  stay_clear(
+    sweep(@first, from.first, to.first),
+    sweep(@second, from.second, to.second),
+    @clearance,
+  )
+}
+
+fn Grid.stays_clear_without_a_clock(self, from: State, to: State) -> Bool {
+  require @has(from), @has(to)
+
   (a, b) = (sweep(@first, from.first, to.first), sweep(@second, from.second, to.second))
-  if @timing == :clock { return stay_clear(a, b, @clearance) }
   if from.first == to.first or from.second == to.second {
     return stay_clear_at_any_speed(a, b, @clearance)
   }

@@ -4,7 +4,7 @@ import io
 import system
 import ./chart { Chart }
 import ./grid { Grid, State, Timing, is_grid_of, is_way_to_finish, start }
-import ./job { Job }
+import ./job { Job, Side }
 import ./parser { parse_job }
 import ./report
 import ./route { quickest_route }
@@ -40,6 +40,8 @@ const output_lost: u8 = 3
 const bytes_per_state = 12
 const bytes_per_step = 128
 const bytes_per_move = 512
+const bytes_per_interlock = 512
+const copies_of_a_row = 8
 
 type Failure { exit_code: u8, message: Text }
 
@@ -76,15 +78,26 @@ fn file_holds(path: Path, bytes: [u8]) -> Bool {
 }
 
 // The grid grows with the product of the paths, so a slip in a step's size could fill any machine.
-fn refuse_oversized_grid(job: Job, max_memory: Megabytes) {
+fn refuse_oversized_grid(job: Job, options: Options) {
   (across, up) = (i128(count_steps(job.first)), i128(count_steps(job.second)))
   moves = i128(job.first.moves.size + job.second.moves.size)
   bytes = (across + 1) * (up + 1) * bytes_per_state
     + (across + up) * bytes_per_step
     + moves * bytes_per_move
-  if bytes <= max_memory * 1_000_000 { return }
+    + if options.interlocks { min(across, up) * bytes_per_two_rows(job) } else { 0 }
+  if bytes <= options.max_memory * 1_000_000 { return }
   need = "a grid of {across} by {up} steps needs about {(bytes + 999_999) / 1_000_000} MB"
   fail Failure { exit_code: bad_input, message: "{need}: use larger steps, or raise --max-memory" }
+}
+
+// Each head may have an interlock for every step of the shorter path, and its row in the table
+// repeats a name and a label.
+fn bytes_per_two_rows(job: Job) -> Int {
+  name = max(job.first.name.size, job.second.name.size)
+  Side.all.sum(side => {
+    label = job.head(side).moves.map(move => move.label.size).max() else 0
+    bytes_per_interlock + copies_of_a_row * (name + label)
+  })
 }
 
 // Whether this is a quickest schedule for the job, or is none because the job has no schedule.
@@ -123,7 +136,7 @@ fn run(options: Options) -> u8 {
   }
 
   job = read_job(options)
-  refuse_oversized_grid(job, options.max_memory)
+  refuse_oversized_grid(job, options)
   chart = Chart.new(Grid.new(job, options.timing()))
   route = quickest_route(chart, start)
   text: Text = match route {

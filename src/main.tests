@@ -217,9 +217,9 @@ fn main_with_little_memory() -> u8 {
 }
 
 // Schedules and draws a job, and returns the exit code.
-fn run_within_allowance(heads: [Text]) -> Int {
+fn run_within_allowance(heads: [Text], option: Str = "") -> Int {
   job = "clearance 10\nstep 100\n{heads.join("")}"
-  result = run_command("- --svg /dev/null --max-memory {allowed_megabytes}", input: job)
+  result = run_command("- --svg /dev/null --max-memory {allowed_megabytes}{option}", input: job)
   expect result.stderr == "" or result.stderr.ends_with("raise --max-memory\n")
   result.exit_code
 }
@@ -230,11 +230,19 @@ test "the picture of a checkered chart is drawn within --max-memory" with scenar
   })
 }
 
+// Two of these that are just clear need an interlock at every step, and each row has the label.
+fn follower(name: Str, from: Int, steps: Int, label: Str = "") -> Text {
+  "head {name} size 100 100 start {from} 0\nmove x to {from + 100 * steps} \"seam{label}\"\n"
+}
+
 // Two heads, with paths that grow with `size`, and the exit code for them.
 fn growing_jobs(size: Int) -> List<(List<Text>, Int)> {
   parked = shuttle(-300, -300, 0)
   fine_move = "head fine size 100 100 start 0 0\nstep 1\nmove x to {size}\n"
   [
+    ([follower("a", 0, size), follower("b", 110, size)], 0),
+    ([follower("a", 0, size, label: "m".repeat(1500)), follower("b", 110, size)], 0),
+    ([follower("a", 0, size), follower("b".repeat(700), 110, size)], 0),
     ([fine_move, parked], 0),
     ([fine_move, shuttle(size, size, 0)], 1),
     ([shuttle(0, 100, size), parked], 0),
@@ -247,11 +255,12 @@ fn growing_jobs(size: Int) -> List<(List<Text>, Int)> {
 test "a job of any shape is either refused, or stays within --max-memory" with scenarios {
   set_time_limit(120s)
   (shape, is_swapped) = (each(0..growing_jobs(1).size), each(false, true))
+  option = each("", " --interlocks")
   scenarios.run(main_with_little_memory, autostart: false, () => {
     var size = 100
     loop {
       (heads, expected) = growing_jobs(size)[shape]
-      exit_code = run_within_allowance(if is_swapped { heads.reversed() } else { heads })
+      exit_code = run_within_allowance(if is_swapped { heads.reversed() } else { heads }, option)
       if exit_code == 2 and size > 100 { break }
       expect exit_code == expected
       size += size / 4

@@ -33,9 +33,12 @@ idle() {
 
 run_job() {
   { printf 'clearance 10\nstep 10\n'; $2; $3; } > job
-  code=0
-  timeout 30 "$PROGRAM" job --svg chart.svg > out || code=$?
-  [ "$code" = "$1" ] || { echo "$2 and $3: expected exit code $1 within 30 s, not $code"; exit 1; }
+  for option in --interlocks ''; do
+    code=0
+    timeout 30 "$PROGRAM" job $option --svg chart.svg > out || code=$?
+    [ "$code" = "$1" ] ||
+      { echo "$2 and $3 $option: expected exit code $1 within 30 s, not $code"; exit 1; }
+  done
 }
 
 # Takes the exit code, and the two heads.
