@@ -180,6 +180,7 @@ pub fn stay_clear_at_any_speed(a: Sweep, b: Sweep, clearance: Length) -> Bool {
   apart_y = least_distance(a.from.y, a.to.y, b.from.y, b.to.y)
   gap_x = max(2 * apart_x - a.outline.width - b.outline.width, 0)
   gap_y = max(2 * apart_y - a.outline.depth - b.outline.depth, 0)
+  proof nearest_places_decide(a, b, clearance)
   gap_x * gap_x + gap_y * gap_y >= 4 * clearance * clearance
 }
 

@@ -2,7 +2,7 @@
 // rules for getting from one state to the next.
 import ./geometry {
   Length, Point, Sweep, is_always_clear, is_clear_anywhere, stay_clear, stay_clear_at_any_speed,
-  sweep_ends_clear,
+  steady_heads_are_clear, parts_are_clear, sweep_ends_clear,
 }
 import ./job { Job, Side }
 import ./track { Track, is_track_of }
@@ -103,11 +103,19 @@ fn Grid.stays_clear(self, from: State, to: State) -> Bool {
 
 fn Grid.stays_clear_without_a_clock(self, from: State, to: State) -> Bool {
   require @has(from), @has(to)
+  claim result == is_clear_without_a_clock(self, from, to)
+  claim if result {
+    is_always_clear(
+      stretch(@first, from.first, to.first),
+      stretch(@second, from.second, to.second),
+      @clearance,
+    )
+  }
 
   (a, b) = (sweep(@first, from.first, to.first), sweep(@second, from.second, to.second))
-  if from.first == to.first or from.second == to.second {
-    return stay_clear_at_any_speed(a, b, @clearance)
-  }
+  proof steady_heads_are_clear(a, b, @clearance)
+  if not stay_clear_at_any_speed(a, b, @clearance) { return false }
+  if from.first == to.first or from.second == to.second { return true }
 
   // Either head may stall on its step, while the other runs on to where it can be held.
   stay_clear_at_any_speed(a, Sweep { ..b, to: @second.next_hold(to.second) }, @clearance)
@@ -216,4 +224,5 @@ pub proof fn tick_ends_clear(grid: Grid, from: State, to: State) {
   }
 
   sweep_ends_clear(a, b, grid.clearance)
+  parts_are_clear(a, b, Sweep { ..a, from: a.to }, Sweep { ..b, from: b.to }, grid.clearance)
 }

@@ -243,3 +243,115 @@ pub proof fn sweep_ends_clear(a: Sweep, b: Sweep, clearance: Int) {
     prove is_clear_at(a, b, clearance, Instant { elapsed: at.parts, parts: at.parts })
   }
 }
+
+// The place from `from` to `to` that's nearest to `goal`.
+spec fn toward(from: Int, to: Int, goal: Int) -> Int {
+  max(min(from, to), min(max(from, to), goal))
+}
+
+spec fn nearest_places(a: Sweep, b: Sweep) -> Places {
+  (a_x, a_y) = (toward(a.from.x, a.to.x, b.from.x), toward(a.from.y, a.to.y, b.from.y))
+  (b_x, b_y) = (toward(b.from.x, b.to.x, a_x), toward(b.from.y, b.to.y, a_y))
+  Places { a_x, a_y, b_x, b_y, parts: 1 }
+}
+
+proof fn no_gap_is_smaller(
+  a_from: Int,
+  a_to: Int,
+  b_from: Int,
+  b_to: Int,
+  a: Int,
+  b: Int,
+  parts: Int,
+  reach: Int,
+) {
+  require parts > 0,
+    reach >= 0,
+    is_within(a_from, a_to, a, parts),
+    is_within(b_from, b_to, b, parts)
+
+  spec near = toward(a_from, a_to, b_from)
+  spec least = gap(2 * (near - toward(b_from, b_to, near)), reach)
+  claim squared(parts) * squared(least) <= squared(gap(2 * (a - b), parts * reach))
+
+  squares_grow(parts * least, gap(2 * (a - b), parts * reach))
+}
+
+proof fn no_places_are_nearer(a: Sweep, b: Sweep, clearance: Int, places: Places) {
+  require are_on(a, b, places), is_clear_in(a.outline, b.outline, clearance, nearest_places(a, b))
+  claim is_clear_in(a.outline, b.outline, clearance, places)
+
+  spec near = nearest_places(a, b)
+  spec width = a.outline.width + b.outline.width
+  spec depth = a.outline.depth + b.outline.depth
+  no_gap_is_smaller(a.from.x, a.to.x, b.from.x, b.to.x, places.a_x, places.b_x, places.parts, width)
+  no_gap_is_smaller(a.from.y, a.to.y, b.from.y, b.to.y, places.a_y, places.b_y, places.parts, depth)
+  spec least =
+    squared(gap(2 * (near.a_x - near.b_x), width)) + squared(gap(2 * (near.a_y - near.b_y), depth))
+  mul_monotonic(squared(2 * clearance), least, squared(places.parts))
+}
+
+proof fn places_are_clear(a: Sweep, b: Sweep, clearance: Int, places: Places) {
+  require is_clear_anywhere(a, b, clearance), are_on(a, b, places)
+  claim is_clear_in(a.outline, b.outline, clearance, places)
+}
+
+proof fn nearest_places_decide(a: Sweep, b: Sweep, clearance: Int) {
+  claim is_clear_anywhere(a, b, clearance)
+    == is_clear_in(a.outline, b.outline, clearance, nearest_places(a, b))
+
+  if is_clear_anywhere(a, b, clearance) {
+    places_are_clear(a, b, clearance, nearest_places(a, b))
+  } else if is_clear_in(a.outline, b.outline, clearance, nearest_places(a, b)) {
+    prove every places: Places {
+      if are_on(a, b, places) { is_clear_in(a.outline, b.outline, clearance, places) }
+    } by {
+      no_places_are_nearer(a, b, clearance, places)
+    }
+  }
+}
+
+proof fn between_is_within(from: Int, to: Int, at: Instant) {
+  require is_in_tick(at)
+  claim is_within(from, to, between(from, to, at), at.parts)
+}
+
+// Heads that are clear at any speeds are clear if they keep time.
+pub proof fn steady_heads_are_clear(a: Sweep, b: Sweep, clearance: Int) {
+  claim if is_clear_anywhere(a, b, clearance) { is_always_clear(a, b, clearance) }
+
+  if not is_clear_anywhere(a, b, clearance) { return }
+  prove every at: Instant {
+    if is_in_tick(at) { is_clear_at(a, b, clearance, at) }
+  } by {
+    between_is_within(a.from.x, a.to.x, at)
+    between_is_within(a.from.y, a.to.y, at)
+    between_is_within(b.from.x, b.to.x, at)
+    between_is_within(b.from.y, b.to.y, at)
+    places_are_clear(a, b, clearance, Places {
+      a_x: between(a.from.x, a.to.x, at),
+      a_y: between(a.from.y, a.to.y, at),
+      b_x: between(b.from.x, b.to.x, at),
+      b_y: between(b.from.y, b.to.y, at),
+      parts: at.parts,
+    })
+  }
+}
+
+pub spec fn is_part_of(piece: Sweep, whole: Sweep) -> Bool {
+  piece.outline == whole.outline and lies_on(piece.from, whole) and lies_on(piece.to, whole)
+}
+
+pub spec fn lies_on(point: Point, sweep: Sweep) -> Bool {
+  is_within(sweep.from.x, sweep.to.x, point.x, 1)
+    and is_within(sweep.from.y, sweep.to.y, point.y, 1)
+}
+
+pub proof fn parts_are_clear(a: Sweep, b: Sweep, a_part: Sweep, b_part: Sweep, clearance: Int) {
+  require is_part_of(a_part, a), is_part_of(b_part, b)
+  claim if is_clear_anywhere(a, b, clearance) { is_clear_anywhere(a_part, b_part, clearance) }
+
+  if not is_clear_anywhere(a, b, clearance) { return }
+  places_are_clear(a, b, clearance, nearest_places(a_part, b_part))
+  nearest_places_decide(a_part, b_part, clearance)
+}
