@@ -1,11 +1,11 @@
 // The grid of joint positions, with the first head's progress across and the second's up, and the
 // rules for getting from one state to the next.
 import ./geometry {
-  Length, Point, Sweep, is_always_clear, is_clear_anywhere, stay_clear, stay_clear_at_any_speed,
-  steady_heads_are_clear, parts_are_clear, sweep_ends_clear,
+  Length, Point, Sweep, is_always_clear, is_clear_anywhere, lies_on, stay_clear,
+  stay_clear_at_any_speed, steady_heads_are_clear, parts_are_clear, sweep_ends_clear,
 }
-import ./job { Job, Side }
-import ./track { Track, is_track_of }
+import ./job { Head, Job, Side }
+import ./track { Track, continuous_move_goes_on, is_track_of }
 
 pub data Grid { clearance: Length, first: Track, second: Track, timing: Timing }
 
@@ -205,6 +205,42 @@ pub spec fn is_way_to_finish(grid: Grid, from: State, route: [State]) -> Bool {
     and route[0] == from
     and route[route.size - 1].first == grid.first.stops.size - 1
     and route[route.size - 1].second == grid.second.stops.size - 1
+}
+
+// Whether a head steps in every tick.
+pub spec fn never_idles(route: [State]) -> Bool {
+  every tick in 1..route.size { route[tick - 1] != route[tick] }
+}
+
+pub spec fn may_wait(track: Track, steps: Int) -> Bool {
+  track.stops.get(steps) is some(stop) and stop.may_wait
+}
+
+// From any stop, a head goes straight along an axis to where it can next be held.
+pub spec fn runs_straight(track: Track) -> Bool {
+  opaque
+  every steps in 0..track.stops.size - 1 { is_straight_from(track, steps) }
+}
+
+pub spec fn is_straight_from(track: Track, steps: Int) -> Bool {
+  run = unheld(track, steps, steps + 1)
+  (run.from.x == run.to.x or run.from.y == run.to.y)
+    and lies_on(place(track, steps + 1), run)
+    and (may_wait(track, steps + 1) or unheld(track, steps + 1, steps + 2).to == run.to)
+}
+
+pub proof fn run_is_straight(track: Track, steps: Int) {
+  require runs_straight(track), 0 <= steps < track.stops.size - 1
+  claim is_straight_from(track, steps)
+}
+
+pub proof fn track_runs_straight(head: Head, track: Track) {
+  require is_track_of(head, track)
+  claim runs_straight(track)
+
+  prove every steps in 0..track.stops.size - 1 { is_straight_from(track, steps) } by {
+    continuous_move_goes_on(head, track, steps)
+  }
 }
 
 pub proof fn tick_ends_clear(grid: Grid, from: State, to: State) {

@@ -2,13 +2,17 @@
 import unicode
 import ./blocking { blocking_moves }
 import ./chart { fewest_ticks }
-import ./grid { Grid, State, start }
+import ./grid { Grid, State, is_grid_of, is_way_to_finish, never_idles, start, track_runs_straight }
 import ./interlocks { Interlock, list_interlocks }
 import ./job { Head, Job, Side, in_millimeters }
 import ./track { Track }
 import ./waits { Wait, list_waits }
 
 pub fn describe_schedule(job: Job, grid: Grid, route: [State]) -> Text {
+  proved require is_grid_of(job, grid)
+    and is_way_to_finish(grid, start, route)
+    and never_idles(route)
+
   waits = list_waits(route)
   var text = "Both heads finish in {(route.size - 1).with_noun("tick", "ticks")}.\n"
   for side in Side.all {
@@ -27,6 +31,8 @@ pub fn describe_schedule(job: Job, grid: Grid, route: [State]) -> Text {
   }
 
   if grid.timing == :clock { return text }
+  proof track_runs_straight(job.first, grid.first)
+  proof track_runs_straight(job.second, grid.second)
   interlocks = list_interlocks(grid, route)
   if interlocks.is_empty() { return text + "\nNo interlocks are needed.\n" }
   text + "\nInterlocks:\n" + interlock_table(job, grid, interlocks)

@@ -1,7 +1,7 @@
 // Finds the quickest way through the chart. Where several are as quick, it takes one with the
 // fewest waits, so that a head stops once for a while, and doesn't creep along behind the other.
 import ./chart { Chart, fewest_ticks, is_on, no_route_is_quicker }
-import ./grid { Action, Grid, State, is_legal_route, is_legal_tick, is_way_to_finish }
+import ./grid { Action, Grid, State, is_legal_route, is_legal_tick, is_way_to_finish, never_idles }
 
 // Going on with a wait doesn't count as a new one, so what's best at a state depends on the action
 // that led to it. This has a value for each such action.
@@ -11,7 +11,10 @@ type ByLastAction<T> = [T; 3]
 pub fn quickest_route(chart: Chart, from: State) -> List<State>? {
   require chart.grid.has(from)
   claim (result is not none) == (chart.outlook(from) is :both_finish(_))
-  claim if result is some(route) { is_way_to_finish(chart.grid, from, route) }
+  claim if result is some(route) {
+    is_way_to_finish(chart.grid, from, route) and never_idles(route)
+  }
+
   claim if result is some(route) {
     chart.outlook(from) is :both_finish(ticks) and ticks == route.size - 1
   }
@@ -30,6 +33,7 @@ pub fn quickest_route(chart: Chart, from: State) -> List<State>? {
   for tick in 0..Int(ticks) {
     invariant route.size == tick + 1 and route[0] == from and route[tick] == state
     invariant is_legal_route(chart.grid, route) and chart.grid.has(state)
+    invariant never_idles(route)
     invariant fewest_ticks(chart.grid, state) is some(left) and left == ticks - tick
 
     action = choices[state.first][state.second][Int(action)]

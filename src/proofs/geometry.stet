@@ -355,3 +355,10 @@ pub proof fn parts_are_clear(a: Sweep, b: Sweep, a_part: Sweep, b_part: Sweep, c
   places_are_clear(a, b, clearance, nearest_places(a_part, b_part))
   nearest_places_decide(a_part, b_part, clearance)
 }
+
+pub proof fn either_order(a: Sweep, b: Sweep, clearance: Int) {
+  claim is_clear_anywhere(a, b, clearance) == is_clear_anywhere(b, a, clearance)
+
+  nearest_places_decide(a, b, clearance)
+  nearest_places_decide(b, a, clearance)
+}

@@ -42,6 +42,35 @@ pub proof fn no_step_strays(head: Head, track: Track, n: Int) {
   shares_grow(length_of(head, index), count, head.moves[index].step, taken)
 }
 
+// Each step is along an axis. If the head can't wait after it, then it's on the way to its move's
+// end, and stays in that move until it gets there.
+pub proof fn continuous_move_goes_on(head: Head, track: Track, n: Int) {
+  require is_track_of(head, track), 0 <= n < track.stops.size - 1
+
+  spec here = track.stops[n].at
+  spec next = track.stops[n + 1]
+  claim here.x == next.at.x or here.y == next.at.y
+  claim if not next.may_wait {
+    (end, after) = (track.move_ends[next.move], track.stops[n + 2])
+    (here.x == end.x or here.y == end.y)
+      and is_between(here, next.at, end)
+      and if after.may_wait { after.at == end } else { after.move == next.move }
+  }
+
+  no_step_strays(head, track, n)
+  if next.may_wait { return }
+  spec index = next.move
+  prove is_stop_of(head, n + 1, next)
+  stop_belongs_to(head, track, index, n)
+  no_target_is_missed(head, track, index + 1)
+  if n + 2 < steps_before(head, index + 1) {
+    stop_belongs_to(head, track, index, n + 2)
+  } else if not track.stops[n + 2].may_wait {
+    prove is_stop_of(head, n + 2, track.stops[n + 2])
+    stop_belongs_to(head, track, track.stops[n + 2].move, n + 1)
+  }
+}
+
 proof fn stop_belongs_to(head: Head, track: Track, index: Int, n: Int) {
   require is_track_of(head, track), 0 <= index < head.moves.size
   require steps_before(head, index) <= n < steps_before(head, index + 1)

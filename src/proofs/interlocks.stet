@@ -1,0 +1,405 @@
+// Why the interlocks that are found for a route are safe, and hold the heads to it.
+part of interlocks
+
+spec fn own_at(route: [State], side: Side, tick: Int) -> Int {
+  state = route.get(tick) else return 0
+  own_steps(state, side)
+}
+
+spec fn others_at(route: [State], side: Side, tick: Int) -> Int {
+  state = route.get(tick) else return 0
+  other_steps(state, side)
+}
+
+spec fn steps_in(route: [State], side: Side, tick: Int) -> Bool {
+  own_at(route, side, tick + 1) != own_at(route, side, tick)
+}
+
+// Whether the other head has taken `until` steps, whenever the route has this one go past `steps`.
+spec fn is_on_time(route: [State], side: Side, steps: Int, until: Int) -> Bool {
+  opaque
+  every tick in 0..route.size - 1 {
+    own_at(route, side, tick + 1) <= steps or until <= others_at(route, side, tick)
+  }
+}
+
+spec fn fit(grid: Grid, route: [State], interlocks: [Interlock]) -> Bool {
+  every each in interlocks {
+    may_wait(own_track(grid, each.side), each.steps)
+      and is_on_time(route, each.side, each.steps, each.until)
+  }
+}
+
+// Whether an interlock between two stops holds this head until the other has taken `until` steps.
+spec fn has_hold(interlocks: [Interlock], side: Side, from: Int, to: Int, until: Int) -> Bool {
+  any each in interlocks {
+    each.side == side and from <= each.steps <= to and until <= each.until
+  }
+}
+
+// Whether a head's run from `steps` to where it can next be held is clear of one step of the other.
+spec fn is_run_clear(grid: Grid, side: Side, steps: Int, step: Int) -> Bool {
+  is_clear_anywhere(
+    unheld(own_track(grid, side), steps, steps + 1),
+    stretch(other_track(grid, side), step, step + 1),
+    grid.clearance,
+  )
+}
+
+spec fn is_guarded(grid: Grid, interlocks: [Interlock], side: Side, steps: Int, step: Int) -> Bool {
+  is_run_clear(grid, side, steps, step) or has_hold(interlocks, side, 0, steps, step + 1)
+}
+
+// If the head sets off in this tick, it's guarded from the other's earlier steps, and any wait that
+// ends here is an interlock.
+spec fn is_served(
+  grid: Grid,
+  route: [State],
+  interlocks: [Interlock],
+  side: Side,
+  tick: Int,
+) -> Bool {
+  opaque
+  (steps, done) = (own_at(route, side, tick), others_at(route, side, tick))
+  if not steps_in(route, side, tick) or not may_wait(own_track(grid, side), steps) { return true }
+  (every step in 0..done { is_guarded(grid, interlocks, side, steps, step) })
+    and (tick == 0
+      or steps_in(route, side, tick - 1)
+      or has_hold(interlocks, side, steps, steps, done))
+}
+
+spec fn are_served(
+  grid: Grid,
+  route: [State],
+  interlocks: [Interlock],
+  side: Side,
+  ticks: Int,
+) -> Bool {
+  every tick in 0..ticks { is_served(grid, route, interlocks, side, tick) }
+}
+
+spec fn is_plan(grid: Grid, route: [State], interlocks: [Interlock]) -> Bool {
+  is_schedule(grid, route)
+    and fit(grid, route, interlocks)
+    and are_served(grid, route, interlocks, :first, route.size - 1)
+    and are_served(grid, route, interlocks, :second, route.size - 1)
+}
+
+// Whether `more` has each of `fewer` at position `offset` and on, and asks at least as much there.
+spec fn includes(more: [Interlock], fewer: [Interlock], offset: Int) -> Bool {
+  0 <= offset <= more.size - fewer.size and every at, each in fewer {
+    more[offset + at].side == each.side
+      and more[offset + at].steps == each.steps
+      and more[offset + at].until >= each.until
+  }
+}
+
+proof fn hold_is_kept(
+  more: [Interlock],
+  fewer: [Interlock],
+  offset: Int,
+  side: Side,
+  from: Int,
+  to: Int,
+  until: Int,
+) {
+  require includes(more, fewer, offset)
+  claim if has_hold(fewer, side, from, to, until) { has_hold(more, side, from, to, until) }
+}
+
+proof fn still_served(
+  grid: Grid,
+  route: [State],
+  more: [Interlock],
+  fewer: [Interlock],
+  offset: Int,
+  side: Side,
+  ticks: Int,
+) {
+  require includes(more, fewer, offset), are_served(grid, route, fewer, side, ticks)
+  claim are_served(grid, route, more, side, ticks)
+
+  if ticks <= 0 { return }
+  still_served(grid, route, more, fewer, offset, side, ticks - 1)
+  spec steps = own_at(route, side, ticks - 1)
+  spec done = others_at(route, side, ticks - 1)
+  prove is_served(grid, route, fewer, side, ticks - 1)
+  hold_is_kept(more, fewer, offset, side, steps, steps, done)
+  prove every step in 0..done {
+    if is_guarded(grid, fewer, side, steps, step) { is_guarded(grid, more, side, steps, step) }
+  } by {
+    hold_is_kept(more, fewer, offset, side, 0, steps, step + 1)
+  }
+
+  prove is_served(grid, route, more, side, ticks - 1)
+}
+
+proof fn one_tick(grid: Grid, route: [State], tick: Int) {
+  require is_schedule(grid, route), 0 <= tick < route.size - 1
+  claim is_legal_tick(grid, route[tick], route[tick + 1]) and route[tick] != route[tick + 1]
+  claim is_clear_without_a_clock(grid, route[tick], route[tick + 1])
+}
+
+proof fn route_ends(grid: Grid, route: [State]) {
+  require is_schedule(grid, route)
+  claim route.size > 0 and route[0] == start and is_clear_without_a_clock(grid, start, start)
+  claim is_finished(grid, route[route.size - 1], :first)
+    and is_finished(grid, route[route.size - 1], :second)
+
+  prove keeps_clearance(grid, route[0], route[0])
+}
+
+proof fn heads_only_advance(grid: Grid, route: [State], earlier: Int, later: Int) {
+  require is_schedule(grid, route), 0 <= earlier <= later < route.size
+  claim route[earlier].first <= route[later].first and route[earlier].second <= route[later].second
+
+  if earlier == later { return }
+  heads_only_advance(grid, route, earlier, later - 1)
+  one_tick(grid, route, later - 1)
+}
+
+proof fn setting_off_is_on_time(grid: Grid, route: [State], side: Side, now: Int) {
+  require is_schedule(grid, route), 0 <= now < route.size
+  claim is_on_time(route, side, own_at(route, side, now), others_at(route, side, now))
+
+  prove every tick in 0..route.size - 1 {
+    own_at(route, side, tick + 1) <= own_at(route, side, now)
+      or others_at(route, side, now) <= others_at(route, side, tick)
+  } by {
+    if tick < now {
+      heads_only_advance(grid, route, tick + 1, now)
+    } else {
+      heads_only_advance(grid, route, now, tick)
+    }
+  }
+}
+
+proof fn less_is_on_time(route: [State], side: Side, steps: Int, most: Int, until: Int) {
+  claim if is_on_time(route, side, steps, most) and until <= most {
+    is_on_time(route, side, steps, until)
+  }
+}
+
+// Partway through a continuous move, a head is guarded by what held at the move's start, and by the
+// rule for stepping together since then.
+proof fn every_step_is_guarded(
+  grid: Grid,
+  route: [State],
+  interlocks: [Interlock],
+  side: Side,
+  tick: Int,
+  step: Int,
+) {
+  require is_plan(grid, route, interlocks), runs_straight(own_track(grid, side))
+  require 0 <= tick < route.size - 1,
+    steps_in(route, side, tick),
+    0 <= step < others_at(route, side, tick)
+
+  spec steps = own_at(route, side, tick)
+  claim is_guarded(grid, interlocks, side, steps, step)
+
+  spec track = own_track(grid, side)
+  prove is_served(grid, route, interlocks, side, tick)
+  if may_wait(track, steps) { return }
+  route_ends(grid, route)
+  one_tick(grid, route, tick - 1)
+  run_is_straight(track, steps - 1)
+  spec theirs = stretch(other_track(grid, side), step, step + 1)
+  parts_are_clear(
+    unheld(track, steps - 1, steps),
+    theirs,
+    unheld(track, steps, steps + 1),
+    theirs,
+    grid.clearance,
+  )
+  if step < others_at(route, side, tick - 1) {
+    every_step_is_guarded(grid, route, interlocks, side, tick - 1, step)
+  } else {
+    either_order(unheld(track, steps - 1, steps), theirs, grid.clearance)
+  }
+}
+
+// The heads are clear if one is on the step that it takes in this tick, and the other is no further
+// on than that tick takes it.
+proof fn leader_is_clear(
+  grid: Grid,
+  route: [State],
+  interlocks: [Interlock],
+  side: Side,
+  tick: Int,
+  now: Progress,
+) {
+  require is_plan(grid, route, interlocks), runs_straight(own_track(grid, side))
+  require 0 <= tick < route.size - 1, is_possible(grid, now), obeys(interlocks, now)
+  require own_steps(now.begun, side) == own_at(route, side, tick + 1), steps_in(route, side, tick)
+  require other_steps(now.begun, side) <= others_at(route, side, tick + 1)
+  claim is_clear_when(grid, now)
+
+  one_tick(grid, route, tick)
+  spec track = own_track(grid, side)
+  spec other = other_track(grid, side)
+  spec steps = own_at(route, side, tick)
+  spec step = other_steps(now.done, side)
+  spec mine = stretch(track, own_steps(now.done, side), own_steps(now.begun, side))
+  spec theirs = stretch(other, step, other_steps(now.begun, side))
+  either_order(mine, theirs, grid.clearance)
+  if step < others_at(route, side, tick) {
+    every_step_is_guarded(grid, route, interlocks, side, tick, step)
+    run_is_straight(track, steps)
+    prove is_run_clear(grid, side, steps, step)
+    parts_are_clear(
+      unheld(track, steps, steps + 1),
+      stretch(other, step, step + 1),
+      mine,
+      theirs,
+      grid.clearance,
+    )
+  } else {
+    spec theirs_on_time =
+      stretch(other, others_at(route, side, tick), others_at(route, side, tick + 1))
+    either_order(stretch(track, steps, steps + 1), theirs_on_time, grid.clearance)
+    parts_are_clear(stretch(track, steps, steps + 1), theirs_on_time, mine, theirs, grid.clearance)
+  }
+}
+
+proof fn clear_up_to(
+  grid: Grid,
+  route: [State],
+  interlocks: [Interlock],
+  tick: Int,
+  now: Progress,
+) {
+  require is_plan(grid, route, interlocks), runs_straight(grid.first), runs_straight(grid.second)
+  require 0 <= tick < route.size, is_possible(grid, now), obeys(interlocks, now)
+  require now.begun.first <= route[tick].first, now.begun.second <= route[tick].second
+  claim is_clear_when(grid, now)
+
+  route_ends(grid, route)
+  if tick == 0 { return }
+  one_tick(grid, route, tick - 1)
+  if now.begun.first > route[tick - 1].first {
+    leader_is_clear(grid, route, interlocks, :first, tick - 1, now)
+  } else if now.begun.second > route[tick - 1].second {
+    leader_is_clear(grid, route, interlocks, :second, tick - 1, now)
+  } else {
+    clear_up_to(grid, route, interlocks, tick - 1, now)
+  }
+}
+
+proof fn plan_is_safe(grid: Grid, route: [State], interlocks: [Interlock]) {
+  require is_plan(grid, route, interlocks), runs_straight(grid.first), runs_straight(grid.second)
+  claim are_safe(grid, interlocks)
+
+  route_ends(grid, route)
+  prove every now: Progress {
+    if is_possible(grid, now) and obeys(interlocks, now) { is_clear_when(grid, now) }
+  } by {
+    clear_up_to(grid, route, interlocks, route.size - 1, now)
+  }
+}
+
+// A head isn't held at a stop once the other has got as far as when the route leaves that stop.
+proof fn leaver_is_free(
+  grid: Grid,
+  route: [State],
+  interlocks: [Interlock],
+  side: Side,
+  tick: Int,
+  state: State,
+) {
+  require fit(grid, route, interlocks), 0 <= tick < route.size - 1
+  require own_steps(state, side) < own_at(route, side, tick + 1),
+    other_steps(state, side) >= others_at(route, side, tick)
+  claim not is_held(interlocks, state, side)
+}
+
+// The head whose stop the route leaves first is free to go.
+proof fn one_head_may_go(
+  grid: Grid,
+  route: [State],
+  interlocks: [Interlock],
+  tick: Int,
+  state: State,
+) {
+  require is_plan(grid, route, interlocks), 0 <= tick < route.size, is_on(grid, state)
+  require route[tick].first <= state.first, route[tick].second <= state.second
+  claim not is_stuck(grid, interlocks, state)
+  decreases route.size - tick
+
+  route_ends(grid, route)
+  if tick == route.size - 1 { return }
+  one_tick(grid, route, tick)
+  if route[tick + 1].first > state.first {
+    leaver_is_free(grid, route, interlocks, :first, tick, state)
+  } else if route[tick + 1].second > state.second {
+    leaver_is_free(grid, route, interlocks, :second, tick, state)
+  } else {
+    one_head_may_go(grid, route, interlocks, tick + 1, state)
+  }
+}
+
+proof fn plan_never_sticks(grid: Grid, route: [State], interlocks: [Interlock]) {
+  require is_plan(grid, route, interlocks)
+  claim every state: State {
+    if is_on(grid, state) { not is_stuck(grid, interlocks, state) }
+  } by {
+    route_ends(grid, route)
+    one_head_may_go(grid, route, interlocks, 0, state)
+  }
+}
+
+proof fn wait_is_an_interlock(
+  grid: Grid,
+  route: [State],
+  interlocks: [Interlock],
+  side: Side,
+  tick: Int,
+) {
+  require is_plan(grid, route, interlocks), 0 <= tick < route.size - 1
+  require not steps_in(route, side, tick), not is_finished(grid, route[tick], side)
+
+  spec steps = own_at(route, side, tick)
+  claim has_hold(interlocks, side, steps, steps, others_at(route, side, tick) + 1)
+
+  decreases route.size - tick
+
+  route_ends(grid, route)
+  one_tick(grid, route, tick)
+  prove tick + 1 < route.size - 1
+  prove is_served(grid, route, interlocks, side, tick + 1)
+  if not steps_in(route, side, tick + 1) {
+    wait_is_an_interlock(grid, route, interlocks, side, tick + 1)
+  }
+}
+
+proof fn head_keeps_to_route(
+  grid: Grid,
+  route: [State],
+  interlocks: [Interlock],
+  side: Side,
+  tick: Int,
+) {
+  require is_plan(grid, route, interlocks), 0 <= tick < route.size - 1
+  claim steps_if_it_may(grid, interlocks, route[tick], route[tick + 1], side)
+
+  one_tick(grid, route, tick)
+  if steps_in(route, side, tick) {
+    leaver_is_free(grid, route, interlocks, side, tick, route[tick])
+  } else if not is_finished(grid, route[tick], side) {
+    wait_is_an_interlock(grid, route, interlocks, side, tick)
+  }
+}
+
+proof fn plan_is_followed(grid: Grid, route: [State], interlocks: [Interlock]) {
+  require is_plan(grid, route, interlocks)
+  claim is_run_on_time(grid, interlocks, route)
+
+  route_ends(grid, route)
+  prove every tick in 0..route.size - 1 {
+    steps_if_it_may(grid, interlocks, route[tick], route[tick + 1], :first)
+      and steps_if_it_may(grid, interlocks, route[tick], route[tick + 1], :second)
+  } by {
+    head_keeps_to_route(grid, route, interlocks, :first, tick)
+    head_keeps_to_route(grid, route, interlocks, :second, tick)
+  }
+}
