@@ -4,15 +4,18 @@
 // from the other's.
 part proofs/interlocks
 
-import ./chart { is_on }
+import ./chart { Chart, is_on }
 import ./geometry {
-  Sweep, either_order, is_clear_anywhere, parts_are_clear, stay_clear_at_any_speed,
+  Sweep, either_order, is_clear_anywhere, runs_join, steady_heads_are_clear, parts_are_clear,
+  stay_clear_at_any_speed,
 }
 import ./grid {
-  Grid, State, is_clear_without_a_clock, is_legal_tick, is_way_to_finish, keeps_clearance, may_wait,
-  never_idles, run_is_straight, runs_straight, start, stretch, sweep, unheld,
+  Action, Grid, State, is_grid_of, tick_ends_clear, track_runs_straight, is_clear_without_a_clock,
+  is_legal_tick, is_way_to_finish, keeps_clearance, may_wait, never_idles, run_is_straight,
+  runs_straight, start, stretch, sweep, unheld,
 }
-import ./job { Side }
+import ./job { Job, Side }
+import ./route { quickest_route }
 import ./track { Track }
 
 // Once a head has taken `steps` steps, it's held until the other has finished `until` steps.
@@ -199,6 +202,31 @@ spec fn is_run_on_time(grid: Grid, interlocks: [Interlock], route: [State]) -> B
       steps_if_it_may(grid, interlocks, route[tick], route[tick + 1], :first)
         and steps_if_it_may(grid, interlocks, route[tick], route[tick + 1], :second)
     }
+}
+
+// Whatever interlocks might make a run safe, a schedule is found, and it's at least as quick.
+pub proof fn no_safe_run_is_quicker(
+  job: Job,
+  chart: Chart,
+  interlocks: List<Interlock>,
+  run: List<State>,
+) {
+  require is_grid_of(job, chart.grid), is_run_on_time(chart.grid, interlocks, run)
+  require are_safe(chart.grid, interlocks), stand_at_waits(chart.grid, interlocks)
+  claim if quickest_route(chart, start) returns found {
+    found is some(route) and route.size <= run.size
+  }
+
+  track_runs_straight(job.first, chart.grid.first)
+  track_runs_straight(job.second, chart.grid.second)
+  prove every tick in 0..run.size {
+    keeps_clearance(chart.grid, run[tick], run[tick])
+      and (tick == 0 or is_legal_tick(chart.grid, run[tick - 1], run[tick]))
+  } by {
+    safe_run_is_legal(chart.grid, interlocks, run, tick)
+  }
+
+  prove is_way_to_finish(chart.grid, start, run)
 }
 
 spec fn is_schedule(grid: Grid, route: [State]) -> Bool {

@@ -362,3 +362,19 @@ pub proof fn either_order(a: Sweep, b: Sweep, clearance: Int) {
   nearest_places_decide(a, b, clearance)
   nearest_places_decide(b, a, clearance)
 }
+
+// A head that's clear of both parts of a straight run is clear of the whole.
+pub proof fn runs_join(a: Sweep, whole: Sweep, middle: Point, clearance: Int) {
+  require whole.from.x == whole.to.x or whole.from.y == whole.to.y, lies_on(middle, whole)
+  require is_clear_anywhere(a, Sweep { ..whole, to: middle }, clearance)
+  require is_clear_anywhere(a, Sweep { ..whole, from: middle }, clearance)
+  claim is_clear_anywhere(a, whole, clearance)
+
+  spec near = nearest_places(a, whole)
+  nearest_places_decide(a, whole, clearance)
+  if are_on(a, Sweep { ..whole, to: middle }, near) {
+    places_are_clear(a, Sweep { ..whole, to: middle }, clearance, near)
+  } else {
+    places_are_clear(a, Sweep { ..whole, from: middle }, clearance, near)
+  }
+}

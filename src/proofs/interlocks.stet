@@ -403,3 +403,84 @@ proof fn plan_is_followed(grid: Grid, route: [State], interlocks: [Interlock]) {
     head_keeps_to_route(grid, route, interlocks, :second, tick)
   }
 }
+
+// The rest of this file shows that interlocks can only make a run safe if the grid allows it.
+
+proof fn moment_is_clear(grid: Grid, interlocks: [Interlock], now: Progress) {
+  require are_safe(grid, interlocks), is_possible(grid, now), obeys(interlocks, now)
+  claim is_clear_when(grid, now)
+}
+
+// If one head stalls on its step, nothing holds the other until it gets to where it may wait.
+proof fn stalled_head_is_clear(grid: Grid, interlocks: [Interlock], side: Side, now: Progress) {
+  require are_safe(grid, interlocks),
+    stand_at_waits(grid, interlocks),
+    runs_straight(own_track(grid, side))
+  require is_possible(grid, now), obeys(interlocks, now)
+  require now.begun.first == now.done.first + 1, now.begun.second == now.done.second + 1
+
+  spec track = own_track(grid, side)
+  spec steps = own_steps(now.done, side)
+  spec step = other_steps(now.done, side)
+  claim is_run_clear(grid, side, steps, step)
+
+  decreases track.stops.size - steps
+
+  spec theirs = stretch(other_track(grid, side), step, step + 1)
+  moment_is_clear(grid, interlocks, now)
+  either_order(stretch(track, steps, steps + 1), theirs, grid.clearance)
+  if may_wait(track, steps + 1) { return }
+  spec action = if side == :first { Action.first_only } else { Action.second_only }
+  stalled_head_is_clear(grid, interlocks, side, Progress {
+    done: now.done.after(action),
+    begun: now.begun.after(action),
+  })
+
+  run_is_straight(track, steps)
+  either_order(unheld(track, steps + 1, steps + 2), theirs, grid.clearance)
+  runs_join(theirs, unheld(track, steps, steps + 1), track.stops[steps + 1].at, grid.clearance)
+  either_order(unheld(track, steps, steps + 1), theirs, grid.clearance)
+}
+
+proof fn safe_tick_is_legal(grid: Grid, interlocks: [Interlock], from: State, to: State) {
+  require are_safe(grid, interlocks), stand_at_waits(grid, interlocks)
+  require runs_straight(grid.first), runs_straight(grid.second)
+  require is_on(grid, from), obeys(interlocks, Progress { done: from, begun: from })
+  require steps_if_it_may(grid, interlocks, from, to, :first),
+    steps_if_it_may(grid, interlocks, from, to, :second)
+  claim is_legal_tick(grid, from, to) and obeys(interlocks, Progress { done: to, begun: to })
+
+  spec now = Progress { done: from, begun: to }
+  spec a = stretch(grid.first, from.first, to.first)
+  spec b = stretch(grid.second, from.second, to.second)
+  moment_is_clear(grid, interlocks, now)
+  steady_heads_are_clear(a, b, grid.clearance)
+  if from.first != to.first and from.second != to.second {
+    stalled_head_is_clear(grid, interlocks, :first, now)
+    stalled_head_is_clear(grid, interlocks, :second, now)
+    either_order(a, unheld(grid.second, from.second, to.second), grid.clearance)
+  }
+
+  prove keeps_clearance(grid, from, to)
+}
+
+proof fn safe_run_is_legal(grid: Grid, interlocks: [Interlock], run: [State], tick: Int) {
+  require are_safe(grid, interlocks), stand_at_waits(grid, interlocks)
+  require runs_straight(grid.first), runs_straight(grid.second)
+  require is_run_on_time(grid, interlocks, run), 0 <= tick < run.size
+
+  spec now = Progress { done: run[tick], begun: run[tick] }
+  claim is_on(grid, run[tick])
+    and obeys(interlocks, now)
+    and keeps_clearance(grid, run[tick], run[tick])
+  claim tick == 0 or is_legal_tick(grid, run[tick - 1], run[tick])
+
+  if tick == 0 {
+    moment_is_clear(grid, interlocks, now)
+    steady_heads_are_clear(stretch(grid.first, 0, 0), stretch(grid.second, 0, 0), grid.clearance)
+  } else {
+    safe_run_is_legal(grid, interlocks, run, tick - 1)
+    safe_tick_is_legal(grid, interlocks, run[tick - 1], run[tick])
+    tick_ends_clear(grid, run[tick - 1], run[tick])
+  }
+}
