@@ -40,6 +40,8 @@ pub fn list_interlocks(grid: Grid, route: [State]) -> List<Interlock> {
   claim is_run_on_time(grid, result, route)
 
   (first, second) = (interlocks_of(grid, route, :first), interlocks_of(grid, route, :second))
+
+  // Neither head's interlocks do any less for being listed with the other's.
   proof still_served(grid, route, first + second, first, 0, :first, route.size - 1)
   proof still_served(grid, route, first + second, second, first.size, :second, route.size - 1)
   interlocks = first + second
@@ -56,11 +58,10 @@ fn interlocks_of(grid: Grid, route: [State], side: Side) -> List<Interlock> {
   proved require is_schedule(grid, route)
   claim fit(grid, route, result) and are_served(grid, route, result, side, route.size - 1)
 
-  proof route_ends(grid, route)
   var interlocks = List<Interlock>(), ceiling = 0
   for tick in 0..route.size - 1 {
+    // The ticks so far are taken care of, and the latest interlock could be raised to `ceiling`.
     invariant fit(grid, route, interlocks) and are_served(grid, route, interlocks, side, tick)
-    invariant 0 <= ceiling <= others_at(route, side, tick - 1)
     invariant if interlocks.last() is some(latest) {
       latest.side == side
         and latest.steps <= own_at(route, side, tick)
@@ -69,8 +70,6 @@ fn interlocks_of(grid: Grid, route: [State], side: Side) -> List<Interlock> {
       ceiling == 0
     }
 
-    proof one_tick(grid, route, tick)
-    proof if tick > 0 { one_tick(grid, route, tick - 1) }
     (steps, others) = (route[tick].steps(side), route[tick].steps(side.other()))
     sets_off = route[tick + 1].steps(side) != steps and grid.track(side).stops[steps].may_wait
     if not sets_off { continue }
@@ -89,8 +88,6 @@ fn interlocks_of(grid: Grid, route: [State], side: Side) -> List<Interlock> {
     }
 
     proof still_served(grid, route, interlocks, before, 0, side, tick)
-    prove until == 0 or has_hold(interlocks, side, if has_waited { steps } else { 0 }, steps, until)
-    prove is_served(grid, route, interlocks, side, tick)
   }
 
   interlocks
@@ -110,8 +107,6 @@ fn steps_to_clear(grid: Grid, side: Side, steps: Size, others: Size) -> Size {
   }
 
   for step in reverse 0..others {
-    invariant every later in step..others { is_run_clear(grid, side, steps, later) }
-
     if not stay_clear_at_any_speed(run, sweep(other, step, step + 1), grid.clearance) {
       return step + 1
     }
@@ -217,6 +212,8 @@ pub proof fn no_safe_run_is_quicker(
     found is some(route) and route.size <= run.size
   }
 
+  // The rule for stepping together asks no more than it has to, since both heads' runs are
+  // straight.
   track_runs_straight(job.first, chart.grid.first)
   track_runs_straight(job.second, chart.grid.second)
   prove every tick in 0..run.size {
@@ -225,8 +222,6 @@ pub proof fn no_safe_run_is_quicker(
   } by {
     safe_run_is_legal(chart.grid, interlocks, run, tick)
   }
-
-  prove is_way_to_finish(chart.grid, start, run)
 }
 
 spec fn is_schedule(grid: Grid, route: [State]) -> Bool {

@@ -31,6 +31,8 @@ pub fn describe_schedule(job: Job, grid: Grid, route: [State]) -> Text {
   }
 
   if grid.timing == :clock { return text }
+
+  // The interlocks rely on both heads' continuous moves being straight.
   proof track_runs_straight(job.first, grid.first)
   proof track_runs_straight(job.second, grid.second)
   interlocks = list_interlocks(grid, route)

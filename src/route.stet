@@ -33,7 +33,6 @@ pub fn quickest_route(chart: Chart, from: State) -> List<State>? {
   for tick in 0..Int(ticks) {
     invariant route.size == tick + 1 and route[0] == from and route[tick] == state
     invariant is_legal_route(chart.grid, route) and chart.grid.has(state)
-    invariant never_idles(route)
     invariant fewest_ticks(chart.grid, state) is some(left) and left == ticks - tick
 
     action = choices[state.first][state.second][Int(action)]

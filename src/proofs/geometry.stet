@@ -300,9 +300,7 @@ proof fn nearest_places_decide(a: Sweep, b: Sweep, clearance: Int) {
   claim is_clear_anywhere(a, b, clearance)
     == is_clear_in(a.outline, b.outline, clearance, nearest_places(a, b))
 
-  if is_clear_anywhere(a, b, clearance) {
-    places_are_clear(a, b, clearance, nearest_places(a, b))
-  } else if is_clear_in(a.outline, b.outline, clearance, nearest_places(a, b)) {
+  if is_clear_in(a.outline, b.outline, clearance, nearest_places(a, b)) {
     prove every places: Places {
       if are_on(a, b, places) { is_clear_in(a.outline, b.outline, clearance, places) }
     } by {
@@ -352,7 +350,6 @@ pub proof fn parts_are_clear(a: Sweep, b: Sweep, a_part: Sweep, b_part: Sweep, c
   claim if is_clear_anywhere(a, b, clearance) { is_clear_anywhere(a_part, b_part, clearance) }
 
   if not is_clear_anywhere(a, b, clearance) { return }
-  places_are_clear(a, b, clearance, nearest_places(a_part, b_part))
   nearest_places_decide(a_part, b_part, clearance)
 }
 
@@ -369,12 +366,4 @@ pub proof fn runs_join(a: Sweep, whole: Sweep, middle: Point, clearance: Int) {
   require is_clear_anywhere(a, Sweep { ..whole, to: middle }, clearance)
   require is_clear_anywhere(a, Sweep { ..whole, from: middle }, clearance)
   claim is_clear_anywhere(a, whole, clearance)
-
-  spec near = nearest_places(a, whole)
-  nearest_places_decide(a, whole, clearance)
-  if are_on(a, Sweep { ..whole, to: middle }, near) {
-    places_are_clear(a, Sweep { ..whole, to: middle }, clearance, near)
-  } else {
-    places_are_clear(a, Sweep { ..whole, from: middle }, clearance, near)
-  }
 }

@@ -94,19 +94,6 @@ spec fn includes(more: [Interlock], fewer: [Interlock], offset: Int) -> Bool {
   }
 }
 
-proof fn hold_is_kept(
-  more: [Interlock],
-  fewer: [Interlock],
-  offset: Int,
-  side: Side,
-  from: Int,
-  to: Int,
-  until: Int,
-) {
-  require includes(more, fewer, offset)
-  claim if has_hold(fewer, side, from, to, until) { has_hold(more, side, from, to, until) }
-}
-
 proof fn still_served(
   grid: Grid,
   route: [State],
@@ -121,17 +108,6 @@ proof fn still_served(
 
   if ticks <= 0 { return }
   still_served(grid, route, more, fewer, offset, side, ticks - 1)
-  spec steps = own_at(route, side, ticks - 1)
-  spec done = others_at(route, side, ticks - 1)
-  prove is_served(grid, route, fewer, side, ticks - 1)
-  hold_is_kept(more, fewer, offset, side, steps, steps, done)
-  prove every step in 0..done {
-    if is_guarded(grid, fewer, side, steps, step) { is_guarded(grid, more, side, steps, step) }
-  } by {
-    hold_is_kept(more, fewer, offset, side, 0, steps, step + 1)
-  }
-
-  prove is_served(grid, route, more, side, ticks - 1)
 }
 
 proof fn one_tick(grid: Grid, route: [State], tick: Int) {
@@ -140,22 +116,12 @@ proof fn one_tick(grid: Grid, route: [State], tick: Int) {
   claim is_clear_without_a_clock(grid, route[tick], route[tick + 1])
 }
 
-proof fn route_ends(grid: Grid, route: [State]) {
-  require is_schedule(grid, route)
-  claim route.size > 0 and route[0] == start and is_clear_without_a_clock(grid, start, start)
-  claim is_finished(grid, route[route.size - 1], :first)
-    and is_finished(grid, route[route.size - 1], :second)
-
-  prove keeps_clearance(grid, route[0], route[0])
-}
-
 proof fn heads_only_advance(grid: Grid, route: [State], earlier: Int, later: Int) {
   require is_schedule(grid, route), 0 <= earlier <= later < route.size
   claim route[earlier].first <= route[later].first and route[earlier].second <= route[later].second
 
   if earlier == later { return }
   heads_only_advance(grid, route, earlier, later - 1)
-  one_tick(grid, route, later - 1)
 }
 
 proof fn setting_off_is_on_time(grid: Grid, route: [State], side: Side, now: Int) {
@@ -166,6 +132,7 @@ proof fn setting_off_is_on_time(grid: Grid, route: [State], side: Side, now: Int
     own_at(route, side, tick + 1) <= own_at(route, side, now)
       or others_at(route, side, now) <= others_at(route, side, tick)
   } by {
+    // Every tick is either over by now, or still to come.
     if tick < now {
       heads_only_advance(grid, route, tick + 1, now)
     } else {
@@ -199,11 +166,8 @@ proof fn every_step_is_guarded(
   claim is_guarded(grid, interlocks, side, steps, step)
 
   spec track = own_track(grid, side)
-  prove is_served(grid, route, interlocks, side, tick)
   if may_wait(track, steps) { return }
-  route_ends(grid, route)
   one_tick(grid, route, tick - 1)
-  run_is_straight(track, steps - 1)
   spec theirs = stretch(other_track(grid, side), step, step + 1)
   parts_are_clear(
     unheld(track, steps - 1, steps),
@@ -245,8 +209,6 @@ proof fn leader_is_clear(
   either_order(mine, theirs, grid.clearance)
   if step < others_at(route, side, tick) {
     every_step_is_guarded(grid, route, interlocks, side, tick, step)
-    run_is_straight(track, steps)
-    prove is_run_clear(grid, side, steps, step)
     parts_are_clear(
       unheld(track, steps, steps + 1),
       stretch(other, step, step + 1),
@@ -257,7 +219,6 @@ proof fn leader_is_clear(
   } else {
     spec theirs_on_time =
       stretch(other, others_at(route, side, tick), others_at(route, side, tick + 1))
-    either_order(stretch(track, steps, steps + 1), theirs_on_time, grid.clearance)
     parts_are_clear(stretch(track, steps, steps + 1), theirs_on_time, mine, theirs, grid.clearance)
   }
 }
@@ -274,9 +235,7 @@ proof fn clear_up_to(
   require now.begun.first <= route[tick].first, now.begun.second <= route[tick].second
   claim is_clear_when(grid, now)
 
-  route_ends(grid, route)
   if tick == 0 { return }
-  one_tick(grid, route, tick - 1)
   if now.begun.first > route[tick - 1].first {
     leader_is_clear(grid, route, interlocks, :first, tick - 1, now)
   } else if now.begun.second > route[tick - 1].second {
@@ -290,7 +249,6 @@ proof fn plan_is_safe(grid: Grid, route: [State], interlocks: [Interlock]) {
   require is_plan(grid, route, interlocks), runs_straight(grid.first), runs_straight(grid.second)
   claim are_safe(grid, interlocks)
 
-  route_ends(grid, route)
   prove every now: Progress {
     if is_possible(grid, now) and obeys(interlocks, now) { is_clear_when(grid, now) }
   } by {
@@ -326,9 +284,7 @@ proof fn one_head_may_go(
   claim not is_stuck(grid, interlocks, state)
   decreases route.size - tick
 
-  route_ends(grid, route)
   if tick == route.size - 1 { return }
-  one_tick(grid, route, tick)
   if route[tick + 1].first > state.first {
     leaver_is_free(grid, route, interlocks, :first, tick, state)
   } else if route[tick + 1].second > state.second {
@@ -343,7 +299,6 @@ proof fn plan_never_sticks(grid: Grid, route: [State], interlocks: [Interlock]) 
   claim every state: State {
     if is_on(grid, state) { not is_stuck(grid, interlocks, state) }
   } by {
-    route_ends(grid, route)
     one_head_may_go(grid, route, interlocks, 0, state)
   }
 }
@@ -363,10 +318,7 @@ proof fn wait_is_an_interlock(
 
   decreases route.size - tick
 
-  route_ends(grid, route)
   one_tick(grid, route, tick)
-  prove tick + 1 < route.size - 1
-  prove is_served(grid, route, interlocks, side, tick + 1)
   if not steps_in(route, side, tick + 1) {
     wait_is_an_interlock(grid, route, interlocks, side, tick + 1)
   }
@@ -382,7 +334,6 @@ proof fn head_keeps_to_route(
   require is_plan(grid, route, interlocks), 0 <= tick < route.size - 1
   claim steps_if_it_may(grid, interlocks, route[tick], route[tick + 1], side)
 
-  one_tick(grid, route, tick)
   if steps_in(route, side, tick) {
     leaver_is_free(grid, route, interlocks, side, tick, route[tick])
   } else if not is_finished(grid, route[tick], side) {
@@ -394,7 +345,6 @@ proof fn plan_is_followed(grid: Grid, route: [State], interlocks: [Interlock]) {
   require is_plan(grid, route, interlocks)
   claim is_run_on_time(grid, interlocks, route)
 
-  route_ends(grid, route)
   prove every tick in 0..route.size - 1 {
     steps_if_it_may(grid, interlocks, route[tick], route[tick + 1], :first)
       and steps_if_it_may(grid, interlocks, route[tick], route[tick + 1], :second)
@@ -427,7 +377,6 @@ proof fn stalled_head_is_clear(grid: Grid, interlocks: [Interlock], side: Side, 
   decreases track.stops.size - steps
 
   spec theirs = stretch(other_track(grid, side), step, step + 1)
-  moment_is_clear(grid, interlocks, now)
   either_order(stretch(track, steps, steps + 1), theirs, grid.clearance)
   if may_wait(track, steps + 1) { return }
   spec action = if side == :first { Action.first_only } else { Action.second_only }
@@ -437,9 +386,7 @@ proof fn stalled_head_is_clear(grid: Grid, interlocks: [Interlock], side: Side, 
   })
 
   run_is_straight(track, steps)
-  either_order(unheld(track, steps + 1, steps + 2), theirs, grid.clearance)
   runs_join(theirs, unheld(track, steps, steps + 1), track.stops[steps + 1].at, grid.clearance)
-  either_order(unheld(track, steps, steps + 1), theirs, grid.clearance)
 }
 
 proof fn safe_tick_is_legal(grid: Grid, interlocks: [Interlock], from: State, to: State) {
@@ -460,8 +407,6 @@ proof fn safe_tick_is_legal(grid: Grid, interlocks: [Interlock], from: State, to
     stalled_head_is_clear(grid, interlocks, :second, now)
     either_order(a, unheld(grid.second, from.second, to.second), grid.clearance)
   }
-
-  prove keeps_clearance(grid, from, to)
 }
 
 proof fn safe_run_is_legal(grid: Grid, interlocks: [Interlock], run: [State], tick: Int) {
@@ -476,7 +421,6 @@ proof fn safe_run_is_legal(grid: Grid, interlocks: [Interlock], run: [State], ti
   claim tick == 0 or is_legal_tick(grid, run[tick - 1], run[tick])
 
   if tick == 0 {
-    moment_is_clear(grid, interlocks, now)
     steady_heads_are_clear(stretch(grid.first, 0, 0), stretch(grid.second, 0, 0), grid.clearance)
   } else {
     safe_run_is_legal(grid, interlocks, run, tick - 1)

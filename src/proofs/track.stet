@@ -60,15 +60,8 @@ pub proof fn continuous_move_goes_on(head: Head, track: Track, n: Int) {
   no_step_strays(head, track, n)
   if next.may_wait { return }
   spec index = next.move
-  prove is_stop_of(head, n + 1, next)
   stop_belongs_to(head, track, index, n)
   no_target_is_missed(head, track, index + 1)
-  if n + 2 < steps_before(head, index + 1) {
-    stop_belongs_to(head, track, index, n + 2)
-  } else if not track.stops[n + 2].may_wait {
-    prove is_stop_of(head, n + 2, track.stops[n + 2])
-    stop_belongs_to(head, track, track.stops[n + 2].move, n + 1)
-  }
 }
 
 proof fn stop_belongs_to(head: Head, track: Track, index: Int, n: Int) {
