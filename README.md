@@ -109,11 +109,13 @@ other would then be partway through a continuous move, which it can neither paus
 
 A large chart is shrunk to fit the terminal, and the picture has every state. Paths of 10,000 steps each
 take about 6 seconds and 800 MB. A job that may need more than 4,000 MB is refused, unless you raise
-`--max-memory MB`.
+`--max-memory MB`. With `--interlocks`, it takes about half as long again, and the
+limit also counts the longest table that the job could need.
 
 ## What's proved
-The proofs begin with the job as it was read, and end with the schedule, the waits, the blocking moves and
-the chart, before those are put into words or drawn. They hold on every run that gives an answer.
+The proofs begin with the job as it was read, and end with the schedule, the waits, the interlocks, the
+blocking moves and the chart, before those are put into words or drawn. They hold on every run that gives
+an answer.
 - The grid is the job's, with its sizes and its clearance. Each head goes from its start to each of its
   targets in order. Every step stays on its move's line, goes toward the target, and is no longer than
   `step`. A move has the fewest steps that can cover it, and they're equal to within 0.001 mm.
@@ -130,20 +132,30 @@ the chart, before those are put into words or drawn. They hold on every run that
 - A head that knows only the list of waits is where the schedule has it at every tick. No wait is listed
   twice, or in pieces.
 
-All of that is about heads that keep to one clock, and move at a steady speed within a step. It isn't proved
-that a run gives an answer: it could run out of memory, and an index or a count that went out of range would
-be caught at run time, and stop it with a panic.
+All of that is about heads that keep to one clock, and move at a steady speed within a step. With
+`--interlocks`, it's about the schedules that keep the stricter rule for stepping together, and these are
+proved too:
+- Heads that obey the interlocks keep the clearance, wherever each is on its step. Until both have finished,
+  one of them is always free to go on. So they're safe and both finish, whatever their speeds.
+- No interlock holds a head partway through a continuous move.
+- Heads that step in every tick, unless an interlock holds them, follow the schedule exactly.
+- No other interlocks could make a quicker schedule safe, or any schedule if none is found.
+
+It isn't proved that a run gives an answer: it could run out of memory, and an index or a count that went
+out of range would be caught at run time, and stop it with a panic.
 
 ## What's only tested
 - Reading the job. Random jobs are written out and read back.
-- The words of the report. Tests run the heads from the printed table alone, and check each of its cells,
+- The words of the report. Tests run the heads from the printed tables alone, and check each of their cells,
   and the name of each blocking move.
 - Drawing the chart, in the terminal and as a picture. Tests read both back by their labels and their marks.
 - That no schedule as quick has fewer waits, and which one is chosen if there's still a tie.
+- That the interlocks are the fewest, stand as late as they can, ask for no more than they need, and are
+  listed in order. Tests try the other sets on small jobs, on a model machine that runs at any speed.
 - Refusing a bad option, a grid that's too large, or an `--svg` that would replace the job, and reporting
   lost output.
 - That a job which isn't refused stays within `--max-memory`. Tests grow jobs of several shapes under a cap.
 
 The search is also compared with a slow, separate model on thousands of random jobs. test/run.sh runs the
-built program on large grids, test/many_moves.sh times it on paths of very many moves, and slow/largest.sh
-runs it on grids near the default memory limit.
+built program on large grids, test/many_moves.sh times it on paths of very many moves, test/interlocks.sh
+times it on long continuous moves, and slow/largest.sh runs it on grids near the default memory limit.
