@@ -1,5 +1,5 @@
 #!/bin/sh
-# Runs the built program, $PROGRAM, on grids near the default --max-memory. It takes about two minutes
+# Runs the built program, $PROGRAM, on grids near the default --max-memory. It takes about a minute
 # and 3 GB, and writes into the current folder.
 set -eu
 

@@ -1,8 +1,8 @@
 // The grid of joint positions, with the first head's progress across and the second's up, and the
 // rules for getting from one state to the next.
 import ./geometry {
-  Length, Point, Sweep, is_always_clear, is_clear_anywhere, lies_on, stay_clear,
-  stay_clear_at_any_speed, steady_heads_are_clear, parts_are_clear, sweep_ends_clear,
+  Length, Point, Sweep, is_always_clear, is_clear_anywhere, lies_on, parts_are_clear, stay_clear,
+  stay_clear_at_any_speed, steady_heads_are_clear, sweep_ends_clear,
 }
 import ./job { Head, Job, Side }
 import ./track { Track, continuous_move_goes_on, is_track_of }

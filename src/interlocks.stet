@@ -6,13 +6,13 @@ part proofs/interlocks
 
 import ./chart { Chart, is_on }
 import ./geometry {
-  Sweep, either_order, is_clear_anywhere, runs_join, steady_heads_are_clear, parts_are_clear,
-  stay_clear_at_any_speed,
+  Sweep, either_order, is_clear_anywhere, parts_are_clear, runs_join, stay_clear_at_any_speed,
+  steady_heads_are_clear,
 }
 import ./grid {
-  Action, Grid, State, is_grid_of, tick_ends_clear, track_runs_straight, is_clear_without_a_clock,
-  is_legal_tick, is_way_to_finish, keeps_clearance, may_wait, never_idles, run_is_straight,
-  runs_straight, start, stretch, sweep, unheld,
+  Action, Grid, State, is_clear_without_a_clock, is_grid_of, is_legal_tick, is_way_to_finish,
+  keeps_clearance, may_wait, never_idles, run_is_straight, runs_straight, start, stretch, sweep,
+  tick_ends_clear, track_runs_straight, unheld,
 }
 import ./job { Job, Side }
 import ./route { quickest_route }
