@@ -6,7 +6,8 @@ None.
 ## Rules that must always hold
 1. The heads never come closer than the clearance, at a stop or at any instant of a move.
 2. Each head takes every step of the path that the job gives it, in order, and never goes back.
-3. No head pauses partway through a move that's marked continuous.
+3. No head pauses between the first step of a stroke and its last. A stroke is a continuous move and
+   the joined moves that follow it, if any.
 4. No schedule on the step grid finishes sooner than the one I'm given.
 5. I'm told that there's no schedule only if there is none, and then the blocking moves are named.
    They're enough to block the job, and none of them could be left out.
@@ -14,21 +15,25 @@ None.
 7. If the heads wait where and as long as the list says, they follow that schedule.
 8. Heads that obey the interlocks never come closer than the clearance, and both finish, whatever
    their speeds.
-9. No interlock holds a head partway through a continuous move.
+9. No interlock holds a head partway through a stroke.
 10. Heads that obey the interlocks and keep time follow the printed schedule, and no schedule that
     interlocks could make safe is quicker.
+11. A job with no joined move gets the answer that it got before there were any, and as quickly.
 
 With `--interlocks`, rules 4 to 6 count only the schedules that interlocks could make safe.
 
 ## Other rules that a user would notice
 - Only the two heads are obstacles. If one beam can't pass the other, give the heads the depth of their
   beams.
-- A head may wait between two continuous moves, so a bead that turns a corner may be paused there.
+- A move's word counts even if the move takes no steps. So such a move still begins a new stroke if it's
+  marked continuous, and a joined move still can't follow it if it has neither word.
 - "Quickest" means the tick at which the later head finishes. Ties go to the fewest waits, and then to
   moving both heads, then the first, then the second, at the earliest tick where they differ.
 - With `--interlocks`, both heads step in one tick only if each one's whole step is clear of the other's
-  whole step and, if the other's move is continuous, of the rest of that move. The chart's marks and the
+  whole step and, if the other is on a stroke, of the rest of that stroke. The chart's marks and the
   blocking moves go by that rule too.
+- Where a stroke blocks a job, the list names the moves in which the heads come too close, and not the
+  earlier ones that commit the head to them.
 - The interlocks are the fewest that keep rules 8 to 10, so each wait is one. Among sets as small, each
   stands as late in its head's path as it can, and then waits for as few of the other's steps as it can.
 - The first head's interlocks are listed first, and each head's go by step.
