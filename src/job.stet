@@ -6,11 +6,14 @@ pub data Head { name: Text, outline: Outline, start: Point, moves: List<Move> }
 pub type Axis = x | y
 pub type Side = first | second
 
+// A continuous move and the joined moves that follow it make one stroke, which can't be paused.
+pub type Motion = ordinary | continuous | joined
+
 pub data Move {
   axis: Axis,
   target: Coordinate,
   step: Length,  // the farthest that the head may go in one tick
-  is_continuous: Bool = false,
+  motion: Motion = :ordinary,
   label: Text = "",
   line_number: Int = 0,
 }

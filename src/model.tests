@@ -12,13 +12,15 @@ pub fn Model.new(job: Job, timing: Timing = :clock) -> Model {
 }
 
 fn places(head: Head) -> List<Place> {
-  var all = List<Place>(), x: Int = head.start.x, y: Int = head.start.y
+  var all = List<Place>(), x: Int = head.start.x, y: Int = head.start.y, is_mid_stroke = false
   for index, move in head.moves {
+    if move.motion != :joined { is_mid_stroke = false }
     (dx, dy) = if move.axis == :x { (move.target - x, 0) } else { (0, move.target - y) }
     var count = 0
     while count * move.step < (dx + dy).abs() { count += 1 }
     for n in 0..count {
-      may_wait = not (move.is_continuous and n > 0)
+      may_wait = not is_mid_stroke
+      is_mid_stroke = move.motion != :ordinary
       all.push(Place { x: x + dx * n / count, y: y + dy * n / count, move: index, may_wait })
     }
 
@@ -74,7 +76,7 @@ pub fn Model.may_collide(self, from: Pair, to: Pair) -> Bool {
 }
 
 // Whether the clearance rules out a tick. With interlocks, two steps in one tick are checked
-// against each other, and against each later step of the other's continuous move.
+// against each other, and against each later step of the other's stroke.
 pub fn Model.forbids(self, from: Pair, to: Pair) -> Bool {
   if @collides(from, to) { return true }
   (i, j) = from
@@ -83,7 +85,7 @@ pub fn Model.forbids(self, from: Pair, to: Pair) -> Bool {
     or steps_to_come(@second, j).any(later => @may_collide((i, later), (i + 1, later + 1)))
 }
 
-// A step, and the rest of its move if that's continuous.
+// A step, and the rest of its stroke if it's part of one.
 fn steps_to_come(places: [Place], step: Int) -> List<Int> {
   var steps: List<Int> = [step]
   while not places[step + steps.size].may_wait { steps.push(step + steps.size) }

@@ -1,6 +1,6 @@
 // Reads a job file. README.md describes the format.
 import ./geometry { Coordinate, Length, Outline, Point, max_length }
-import ./job { Axis, Head, Job, Millimeters, Move, in_millimeters }
+import ./job { Axis, Head, Job, Millimeters, Motion, Move, in_millimeters }
 
 // It has no line number if something is missing from the whole file.
 pub data InvalidJob { line_number: Int?, message: Text }
@@ -112,16 +112,16 @@ fn Draft.add_move(edit self, arguments: [Str], label: Str, line_number: Int) {
   usage = `move x|y to POSITION [continuous] ["LABEL"]`
   [axis_name, "to", position, ..] = arguments else fail expected(usage)
   axis = Axis.from_name(axis_name) else fail expected(usage)
-  is_continuous = match arguments[3..] {
-    [] => false
-    ["continuous"] => true
+  motion: Motion = match arguments[3..] {
+    [] => :ordinary
+    ["continuous"] => :continuous
     else => fail expected(usage)
   }
 
   target = parse_coordinate(position)
   edit head = @heads.last() else fail InvalidLine { message: "a move needs a head line above it" }
   step = @step else fail InvalidLine { message: "a move needs a step line above it" }
-  head.moves.push(Move { axis, target, step, is_continuous, label, line_number })
+  head.moves.push(Move { axis, target, step, motion, label, line_number })
 }
 
 fn expected(usage: Str) -> InvalidLine { InvalidLine { message: "expected {usage}" } }

@@ -26,7 +26,7 @@ test "reads every part of a job" {
         axis: :y,
         target: 300_000,
         step: 2000,
-        is_continuous: true,
+        motion: :continuous,
         label: "seam #2",
         line_number: 8,
       },

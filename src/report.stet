@@ -113,6 +113,6 @@ fn name_blocker(head: Head, index: Size) -> Text {
 fn name_move(head: Head, index: Size) -> Text {
   move = head.moves[index]
   label: Text = if move.label.is_empty() { "" } else { " \"{move.label}\"" }
-  mark = if move.is_continuous { ", continuous" } else { "" }
+  mark: Text = if move.motion == :ordinary { "" } else { ", {move.motion.name}" }
   "move {index + 1}{label} (line {move.line_number}{mark})"
 }

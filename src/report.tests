@@ -62,7 +62,14 @@ fn move_words(head: Head, index: Int) -> Text {
   move = head.moves[index]
   var words: List<Text> = ["move", "{index + 1}"]
   if move.label != "" { words.push(`"` + move.label + `"`) }
-  words.push("(line {move.line_number}" + if move.is_continuous { ", continuous)" } else { ")" })
+  words.push(
+    "(line {move.line_number}" + match move.motion {
+      :ordinary => ")"
+      :continuous => ", continuous)"
+      :joined => ", joined)"
+    }
+  )
+
   words.join(" ")
 }
 

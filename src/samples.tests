@@ -60,7 +60,7 @@ fn random_head(name: Str, line_number: Int, edit rng: random.Rng) -> Head {
       axis: if rng.below(2) == 0 { :x } else { :y },
       target: random_coordinate(edit rng),
       step: 1 + rng.below(6),
-      is_continuous: rng.below(3) == 0,
+      motion: if rng.below(3) == 0 { :continuous } else { :ordinary },
       label: if index % 2 == 1 { "seam {name}{index}" } else { "" },
       line_number: line_number + 2 * (index + 1),
     })
@@ -88,7 +88,7 @@ fn busy_head(name: Str, line_number: Int, edit rng: random.Rng) -> Head {
       axis: if index % 2 == 0 { :x } else { :y },
       target: rng.below(11) - 5,
       step: 2 + rng.below(3),
-      is_continuous: rng.below(3) == 0,
+      motion: if rng.below(3) == 0 { :continuous } else { :ordinary },
       line_number: line_number + 2 * (index + 1),
     })
   }
@@ -120,7 +120,7 @@ pub fn job_text(job: Job) -> Text {
     text.add("head {head.name} size {size} start {start}\n")
     for move in head.moves {
       text.add("step {millimeters(move.step)}\nmove {move.axis.name} to {millimeters(move.target)}")
-      if move.is_continuous { text.add(" continuous") }
+      if move.motion != :ordinary { text.add(" {move.motion.name}") }
       if move.label != "" { text.add(" \"{move.label}\"") }
       text.add("\n")
     }

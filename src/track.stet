@@ -23,15 +23,17 @@ pub type Track {
 pub fn Track.new(head: Head) -> Track {
   claim is_track_of(head, result)
 
-  // A head may wait anywhere but between two steps of one continuous move.
+  // A head may wait anywhere but between two steps of one stroke.
   claim every n, stop in result.stops {
-    stop.may_wait == not is_inside_continuous_move(head, result.stops, n)
+    stop.may_wait == not is_inside_stroke(head, result.stops, n)
   }
 
-  var stops = List<Stop>(), move_ends = List<Point>(), from = head.start
+  var stops = List<Stop>(), move_ends = List<Point>(), from = head.start, stroke_start = 0
   for index, move in head.moves {
     invariant from == position_before(head, index) and stops.size == steps_before(head, index)
+    invariant stroke_start == steps_before_stroke(head, index - 1)
 
+    if move.motion != :joined { stroke_start = stops.size }
     to = destination(from, move)
     count = steps_in(from, move)
     prove to == position_before(head, index + 1) and count == steps_of(head, index)
@@ -46,7 +48,8 @@ pub fn Track.new(head: Head) -> Track {
         y: from.y + (to.y - from.y) * step / count,
       }
 
-      stops.push(Stop { at, move: index, may_wait: step == 0 or not move.is_continuous })
+      may_wait = move.motion == :ordinary or stops.size == stroke_start
+      stops.push(Stop { at, move: index, may_wait })
     }
 
     move_ends.push(to)
@@ -57,11 +60,18 @@ pub fn Track.new(head: Head) -> Track {
   Track { outline: head.outline, stops, move_ends }
 }
 
-spec fn is_inside_continuous_move(head: Head, stops: [Stop], n: Int) -> Bool {
+spec fn is_inside_stroke(head: Head, stops: [Stop], n: Int) -> Bool {
   0 < n < stops.size
-    and stops[n - 1].move == stops[n].move
     and head.moves.get(stops[n].move) is some(move)
-    and move.is_continuous
+    and move.motion != :ordinary
+    and are_joined(head, stops[n - 1].move, stops[n].move)
+}
+
+// Whether each move after `first` carries on from the one before, as far as `last`.
+pub spec fn are_joined(head: Head, first: Int, last: Int) -> Bool {
+  every index in first + 1..last + 1 {
+    head.moves.get(index) is some(move) and move.motion == :joined
+  }
 }
 
 pub fn Track.step_count(self) -> Size { @stops.size - 1 }
@@ -140,6 +150,15 @@ pub spec fn steps_before(head: Head, index: Int) -> Int {
   if index <= 0 { 0 } else { steps_before(head, index - 1) + steps_of(head, index - 1) }
 }
 
+// The same, but for a joined move it counts only the steps before its stroke began.
+spec fn steps_before_stroke(head: Head, index: Int) -> Int {
+  if head.moves.get(index) is some(move) and move.motion == :joined {
+    steps_before_stroke(head, index - 1)
+  } else {
+    steps_before(head, index)
+  }
+}
+
 // Whether `at` is on the line from one point to another, which differ along one axis at most.
 pub spec fn is_between(from: Point, at: Point, to: Point) -> Bool {
   distance(from, at) + distance(at, to) == distance(from, to)
@@ -154,7 +173,7 @@ spec fn is_stop_of(head: Head, n: Int, stop: Stop) -> Bool {
   0 <= taken < count
     and is_between(from, stop.at, to)
     and distance(from, stop.at) == length_of(head, stop.move) * taken / count
-    and stop.may_wait == (taken == 0 or not move.is_continuous)
+    and stop.may_wait == (move.motion == :ordinary or n == steps_before_stroke(head, stop.move))
 }
 
 pub spec fn is_track_of(head: Head, track: Track) -> Bool {

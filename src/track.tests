@@ -1,4 +1,4 @@
-import ./job { Axis }
+import ./job { Axis, Motion }
 
 fn head_with(moves: [Move]) -> Head {
   Head { name: "a", outline: Outline { width: 1, depth: 1 }, start: Point { x: 0, y: 0 }, moves }
@@ -7,8 +7,8 @@ fn head_with(moves: [Move]) -> Head {
 test "a move is cut into equal steps, and a continuous one has no waits inside it" {
   head = head_with([
     Move { axis: :x, target: 21, step: 10 },
-    Move { axis: :y, target: -10, step: 5, is_continuous: true },
-    Move { axis: :y, target: -20, step: 5, is_continuous: true },
+    Move { axis: :y, target: -10, step: 5, motion: :continuous },
+    Move { axis: :y, target: -20, step: 5, motion: :continuous },
   ])
   expect Track.new(head).stops.map(stop => (stop.at.x, stop.at.y, stop.move, stop.may_wait)) == [
     (0, 0, 0, true),
@@ -26,10 +26,37 @@ test "a head that's partway through a continuous move can't be held until that m
   track = Track.new(head_with([
     Move { axis: :x, target: 20, step: 10 },
     Move { axis: :y, target: 0, step: 10 },
-    Move { axis: :x, target: 50, step: 10, is_continuous: true },
-    Move { axis: :x, target: 30, step: 10, is_continuous: true },
+    Move { axis: :x, target: 50, step: 10, motion: :continuous },
+    Move { axis: :x, target: 30, step: 10, motion: :continuous },
   ]))
   expect List.filled_by(8, steps => track.next_hold(steps).x) == [0, 10, 20, 50, 50, 50, 30, 30]
+}
+
+// The steps after which a head may wait, if each move goes along x by so many steps.
+fn waits_on(moves: [(Motion, Int)]) -> List<Int> {
+  var target = 0, path = List<Move>()
+  for (motion, steps) in moves {
+    target += steps
+    path.push(Move { axis: :x, target, step: 1, motion })
+  }
+
+  stops = Track.new(head_with(path)).stops
+  List.filled_by(stops.size, n => n).filter(n => stops[n].may_wait)
+}
+
+test "a head may wait before a stroke and after it, and nowhere in between" {
+  expect waits_on([(:ordinary, 2), (:continuous, 2), (:joined, -1), (:joined, 3), (:ordinary, 2)])
+    == [0, 1, 2, 8, 9, 10]
+  expect waits_on([(:continuous, 2), (:joined, 2), (:continuous, 1), (:joined, 1)]) == [0, 4, 6]
+}
+
+test "a move that takes no steps doesn't break a stroke, or use up the wait before it" {
+  expect waits_on([(:continuous, 2), (:joined, 0), (:joined, 2), (:joined, 0)]) == [0, 4]
+  expect waits_on([(:continuous, 0), (:joined, 0), (:joined, 2)]) == [0, 2]
+}
+
+test "a continuous move begins a new stroke, even if it takes no steps" {
+  expect waits_on([(:continuous, 2), (:continuous, 0), (:joined, 2)]) == [0, 2, 4]
 }
 
 test "a head that goes nowhere has one stop" {

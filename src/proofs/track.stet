@@ -30,9 +30,13 @@ pub proof fn no_step_strays(head: Head, track: Track, n: Int) {
   claim is_between(here, next, position_before(head, index + 1))
   claim 1 <= distance(here, next) <= head.moves[index].step
 
-  // A head may wait anywhere on an ordinary move, but only at the very start of a continuous one.
-  claim track.stops[n].may_wait
-    == (not head.moves[index].is_continuous or here == position_before(head, index))
+  // A head may wait anywhere on an ordinary move, but only at the very start of a continuous one,
+  // and on a joined one only if its stroke hasn't taken a step yet.
+  claim track.stops[n].may_wait == match head.moves[index].motion {
+    :ordinary => true
+    :continuous => here == position_before(head, index)
+    :joined => here == position_before(head, index) and n == steps_before_stroke(head, index)
+  }
 
   spec taken = n - steps_before(head, index)
   spec count = steps_of(head, index)
