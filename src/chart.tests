@@ -38,10 +38,10 @@ fn model_outlook(model: Model, successors: Map<Pair, List<Pair>>, state: Pair) -
 }
 
 test "every state's outlook agrees with a search from that state" {
-  timing = each(Timing.all)
+  (timing, has_joins) = (each(Timing.all), each(false, true))
   var seen = Set<Outlook>()
   for seed in 0..300 {
-    job = samples.random_job(seed)
+    job = samples.random_job(seed, has_joins)
     (chart, model) = (Chart.new(Grid.new(job, timing)), Model.new(job, timing))
     successors = model.successors()
     for (first, second), _ in successors {

@@ -5,9 +5,17 @@ import ./geometry {
   stay_clear_at_any_speed, steady_heads_are_clear, sweep_ends_clear,
 }
 import ./job { Head, Job, Side }
+import ./lookahead { Lookahead }
 import ./track { Track, continuous_move_goes_on, is_track_of }
 
-pub data Grid { clearance: Length, first: Track, second: Track, timing: Timing }
+pub type Grid {
+  pub readonly clearance: Length,
+  pub readonly first: Track,
+  pub readonly second: Track,
+  pub readonly timing: Timing,
+  first_ahead: Lookahead,
+  second_ahead: Lookahead,
+}
 
 // What keeps the heads apart.
 pub type Timing =
@@ -29,12 +37,14 @@ pub table Action | first: Size | second: Size {
 pub fn Grid.new(job: Job, timing: Timing = :clock) -> Grid {
   claim is_grid_of(job, result) and result.timing == timing
 
-  Grid {
-    clearance: job.clearance,
-    first: Track.new(job.first),
-    second: Track.new(job.second),
-    timing,
+  (clearance, first, second) = (job.clearance, Track.new(job.first), Track.new(job.second))
+  (first_ahead, second_ahead) = match timing {
+    :clock => (Lookahead.unused(), Lookahead.unused())
+    :interlocks =>
+      (Lookahead.new(first, second, clearance), Lookahead.new(second, first, clearance))
   }
+
+  Grid { clearance, first, second, timing, first_ahead, second_ahead }
 }
 
 pub fn Grid.track(self, side: Side) -> read Track {
@@ -65,7 +75,7 @@ pub fn Grid.is_clear(self, state: State) -> Bool {
   @stays_clear(state, state)
 }
 
-// Whether both paths have room for the action, and it pauses no continuous move.
+// Whether both paths have room for the action, and it pauses no stroke.
 pub fn Grid.can_try(self, state: State, action: Action) -> Bool {
   require @has(state)
 
@@ -118,8 +128,18 @@ fn Grid.stays_clear_without_a_clock(self, from: State, to: State) -> Bool {
   if from.first == to.first or from.second == to.second { return true }
 
   // Either head may stall on its step, while the other runs on to where it can be held.
-  stay_clear_at_any_speed(a, Sweep { ..b, to: @second.next_hold(to.second) }, @clearance)
-    and stay_clear_at_any_speed(Sweep { ..a, to: @first.next_hold(to.first) }, b, @clearance)
+  @is_run_clear(:first, from.first, from.second) and @is_run_clear(:second, from.second, from.first)
+}
+
+// A head sets off after `steps` steps, and runs to where it can next be held. Returns whether all
+// of that is clear of the other's `step`.
+pub fn Grid.is_run_clear(self, side: Side, steps: Size, step: Size) -> Bool {
+  proved require @timing == :interlocks
+
+  (track, other) = (@track(side), @track(side.other()))
+  ahead = if side == :first { @first_ahead } else { @second_ahead }
+  stay_clear_at_any_speed(track.straight_run(steps), sweep(other, step, step + 1), @clearance)
+    and ahead.is_clear(track, steps, step)
 }
 
 pub fn sweep(track: Track, from: Size, to: Size) -> Sweep {

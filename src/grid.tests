@@ -19,15 +19,34 @@ test "with interlocks, a step has to be clear of the rest of the other's continu
   expect Grid.new(job, :interlocks).allows(start, :first_only)
 }
 
+test "with interlocks, a step has to be clear of the rest of the other's stroke, and no more" {
+  // The stroke goes round three sides of a square, and the other head takes one step from `y`.
+  (y, is_clear) = each((50, true), (70, true), (71, false), (110, false), (120, true))
+  var job = parse_job("""
+    clearance 10
+    step 10
+    head a size 10 10 start 0 0
+      move x to 100 continuous
+      move y to 100
+      move x to 0
+    head b size 10 10 start 50 {y}
+      move y to {y + 10}
+    """)
+  for edit move in job.first.moves[1..] { move.motion = :joined }
+  expect Grid.new(job, :interlocks).allows(start, :both) == is_clear
+  swapped = Job { ..job, first: job.second, second: job.first }
+  expect Grid.new(swapped, :interlocks).allows(start, :both) == is_clear
+}
+
 test "nothing follows the goal" {
   grid = Grid.new(parse_job(samples.crossing))
   expect not grid.allows(grid.goal(), each(Action.all))
 }
 
 test "the grid allows just what the model does" {
-  timing = each(Timing.all)
+  (timing, has_joins) = (each(Timing.all), each(false, true))
   for seed in 0..500 {
-    job = samples.random_job(seed)
+    job = samples.random_job(seed, has_joins)
     (grid, model) = (Grid.new(job, timing), Model.new(job, timing))
     expect (grid.goal().first, grid.goal().second) == model.goal()
     for (first, second), successors in model.successors() {

@@ -33,7 +33,7 @@ pub fn list_interlocks(grid: Grid, route: [State]) -> List<Interlock> {
     if is_on(grid, state) { not is_stuck(grid, result, state) }
   }
 
-  // No head is held partway through a continuous move.
+  // No head is held partway through a stroke.
   claim stand_at_waits(grid, result)
 
   // Heads that keep time follow the route.
@@ -99,17 +99,8 @@ fn steps_to_clear(grid: Grid, side: Side, steps: Size, others: Size) -> Size {
   claim result <= others
   claim every step in result..others { is_run_clear(grid, side, steps, step) }
 
-  (track, other) = (grid.track(side), grid.track(side.other()))
-  run = Sweep {
-    outline: track.outline,
-    from: track.stops[steps].at,
-    to: track.next_hold(steps + 1),
-  }
-
   for step in reverse 0..others {
-    if not stay_clear_at_any_speed(run, sweep(other, step, step + 1), grid.clearance) {
-      return step + 1
-    }
+    if not grid.is_run_clear(side, steps, step) { return step + 1 }
   }
 
   0

@@ -37,9 +37,10 @@ test "a head that has no moves needs no interlock, and nor does the other" {
 }
 
 test "heads that obey the interlocks are safe at any speeds, and on time follow the schedule" {
+  has_joins = each(false, true)
   var with_both_held = 0, with_no_wait = 0
   for seed in 0..4000 {
-    job = samples.busy_job(seed)
+    job = samples.busy_job(seed, has_joins)
     (route, holds) = plan_for(job) else continue
     machine = Machine.new(job)
     expect machine.is_safe(holds) and machine.run_on_time(holds) == route
@@ -73,9 +74,10 @@ fn subsets(holds: [Hold], size: Int) -> List<List<Hold>> {
 
 // Asking for more is never less safe, so only the tightest hold at each place has to be tried.
 test "no fewer interlocks would do, none could stand later, and none could ask for less" {
+  has_joins = each(false, true)
   var with_several = 0, with_a_choice = 0
   for seed in 0..4000 {
-    job = samples.busy_job(seed)
+    job = samples.busy_job(seed, has_joins)
     (route, holds) = plan_for(job) else continue
     if holds.is_empty() or holds.size > 4 or route.size > 13 { continue }
     machine = Machine.new(job)
@@ -137,8 +139,10 @@ fn overtaking(steps: Int) -> Job {
 
 // This doesn't use the rule for stepping together. It tries each schedule that the clock allows.
 test "no interlocks could make a quicker schedule safe, or any schedule if none is found" {
+  has_joins = each(false, true)
   var slower_count = 0, lost_count = 0
-  for job in List.filled_by(4000, samples.busy_job) + [7, 8, 9, 10, 11].map(overtaking) {
+  jobs = List.filled_by(4000, seed => samples.busy_job(seed, has_joins))
+  for job in jobs + [7, 8, 9, 10, 11].map(overtaking) {
     model = Model.new(job, :clock)
     goal = model.goal()
     if goal.0 + goal.1 > 14 or model.collides((0, 0), (0, 0)) { continue }

@@ -23,10 +23,10 @@ test "heads that have no moves are finished, unless they're too close" {
 }
 
 test "the route is legal in the model, and as quick as the model's search" {
-  timing = each(Timing.all)
+  (timing, has_joins) = (each(Timing.all), each(false, true))
   var with_waits = 0, blocked = 0
   for seed in 0..2000 {
-    job = samples.random_job(seed)
+    job = samples.random_job(seed, has_joins)
     model = Model.new(job, timing)
     successors = model.successors()
     least = ticks_from((0, 0), successors).get(model.goal())
@@ -93,9 +93,9 @@ fn model_best_rank(model: Model) -> Rank {
 }
 
 test "no route that's as quick has fewer waits, and a tie goes to moving early" {
-  timing = each(Timing.all)
+  (timing, has_joins) = (each(Timing.all), each(false, true))
   for seed in 0..2000 {
-    job = samples.random_job(seed)
+    job = samples.random_job(seed, has_joins)
     route = route_for(job, timing) else continue
     pairs = route.map(state => (Int(state.first), Int(state.second)))
     ticks = List.filled_by(pairs.size - 1, tick => movers(pairs[tick], pairs[tick + 1]))

@@ -45,11 +45,25 @@ pub fn shuttle(from: Int, to: Int, trips: Int) -> Text {
 
 // A job on a table so small that the heads are often in each other's way. The origin is in its
 // middle, so that half of the positions are negative.
-pub fn random_job(seed: Int) -> Job {
+pub fn random_job(seed: Int, has_joins: Bool = false) -> Job {
   var rng = random.new(u64(seed))
   first = random_head("a", 2, edit rng)
   second = random_head("b", 3 + 2 * first.moves.size, edit rng)
-  Job { clearance: 1 + rng.below(4), first, second }
+  job = Job { clearance: 1 + rng.below(4), first, second }
+  if has_joins { with_joins(job, edit rng) } else { job }
+}
+
+// Carries most continuous moves on into the next move, and most joined moves too.
+fn with_joins(take job: Job, edit rng: random.Rng) -> Job {
+  join_some(edit job.first.moves, edit rng)
+  join_some(edit job.second.moves, edit rng)
+  job
+}
+
+fn join_some(edit moves: List<Move>, edit rng: random.Rng) {
+  for index in 1..moves.size {
+    if moves[index - 1].motion != :ordinary and rng.below(4) > 0 { moves[index].motion = :joined }
+  }
 }
 
 // The line numbers are those of `job_text`.
@@ -74,11 +88,12 @@ fn random_head(name: Str, line_number: Int, edit rng: random.Rng) -> Head {
 fn random_coordinate(edit rng: random.Rng) -> Coordinate { rng.below(20) - 10 }
 
 // A random job of many moves and few steps, by small heads whose paths cross again and again.
-pub fn busy_job(seed: Int) -> Job {
+pub fn busy_job(seed: Int, has_joins: Bool = false) -> Job {
   var rng = random.new(u64(seed))
   first = busy_head("a", 2, edit rng)
   second = busy_head("b", 3 + 2 * first.moves.size, edit rng)
-  Job { clearance: 1, first, second }
+  job = Job { clearance: 1, first, second }
+  if has_joins { with_joins(job, edit rng) } else { job }
 }
 
 fn busy_head(name: Str, line_number: Int, edit rng: random.Rng) -> Head {

@@ -1,7 +1,7 @@
 // Cuts a head's path into steps, which are one axis of the grid.
 part proofs/track
 
-import ./geometry { Outline, Point }
+import ./geometry { Outline, Point, Sweep }
 import ./job { Head, Move }
 
 // Where a head is between two steps. `move` is the index of the move that its next step belongs to,
@@ -76,13 +76,14 @@ pub spec fn are_joined(head: Head, first: Int, last: Int) -> Bool {
 
 pub fn Track.step_count(self) -> Size { @stops.size - 1 }
 
-// Where a head that has taken `steps` steps can be held: right there, or else at the end of the
-// continuous move that it's partway through.
-pub fn Track.next_hold(self, steps: Size) -> Point {
-  require steps < @stops.size
+// The step that a head takes after `steps` steps, and the rest of that step's move if the head
+// can't be held after it.
+pub fn Track.straight_run(self, steps: Size) -> Sweep {
+  require steps < @step_count()
 
-  stop = @stops[steps]
-  if stop.may_wait { stop.at } else { @move_ends[stop.move] }
+  (stop, next) = (@stops[steps], @stops[steps + 1])
+  to = if next.may_wait { next.at } else { @move_ends[stop.move] }
+  Sweep { outline: @outline, from: stop.at, to }
 }
 
 // The number of steps in a head's track, found without building it.

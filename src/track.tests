@@ -29,7 +29,16 @@ test "a head that's partway through a continuous move can't be held until that m
     Move { axis: :x, target: 50, step: 10, motion: :continuous },
     Move { axis: :x, target: 30, step: 10, motion: :continuous },
   ]))
-  expect List.filled_by(8, steps => track.next_hold(steps).x) == [0, 10, 20, 50, 50, 50, 30, 30]
+  expect List.filled_by(7, steps => track.straight_run(steps).to.x) == [10, 20, 50, 50, 50, 30, 30]
+}
+
+test "a straight run ends at a stroke's corner" {
+  track = Track.new(head_with([
+    Move { axis: :x, target: 20, step: 10, motion: :continuous },
+    Move { axis: :y, target: 20, step: 10, motion: :joined },
+  ]))
+  expect List.filled_by(4, steps => track.straight_run(steps).to).map(to => (to.x, to.y))
+    == [(20, 0), (20, 0), (20, 20), (20, 20)]
 }
 
 // The steps after which a head may wait, if each move goes along x by so many steps.
