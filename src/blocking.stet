@@ -4,6 +4,10 @@
 // of moves in turn, which lets the heads pass through each other there. A pair is to blame only if
 // lifting it too would let the heads finish. The pairs are taken from the goal backward, so lifting
 // one changes nothing outside it that has been worked out, and the time goes by the grid's size.
+//
+// With interlocks, the heads may be kept from stepping together by a later move of a stroke.
+// Lifting a pair doesn't lift that, or it would be blamed for moves that aren't its own. That costs
+// no way through, since heads that interlocks could make safe can always take turns instead.
 part proofs/blocking
 
 import ./chart { fewest_ticks, is_on, no_route_is_quicker, steps_left }
@@ -223,7 +227,11 @@ fn leads_to_goal_side(grid: Grid, regions: [List<Region>], state: State, is_lift
     next = state.after(action)
     grid.can_try(state, action)
       and regions[next.first][next.second] == :goal_side
-      and (is_lifted or grid.allows(state, action))
+      and if is_lifted {
+        grid.is_clear_past_corners(state, action)
+      } else {
+        grid.allows(state, action)
+      }
   })
 }
 

@@ -1,3 +1,4 @@
+import ./chart { Chart }
 import ./grid { Timing }
 import ./model { Model, Pair, ticks_from }
 import ./parser { parse_job }
@@ -38,8 +39,9 @@ fn is_blocked_by(model: Model, conflicts: [Conflict]) -> Bool {
     for j, b in model.second {
       counts = conflicts.has(Conflict { first_move: a.move, second_move: b.move })
       if (i, j) == (0, 0) and counts and model.collides((0, 0), (0, 0)) { return true }
-      successors[(i, j)] =
-        model.neighbors((i, j)).filter(next => not (counts and model.forbids((i, j), next)))
+      successors[(i, j)] = model.neighbors((i, j))
+        .filter(next => not (counts and model.forbids((i, j), next)))
+        .filter(next => not model.later_move_forbids((i, j), next))
     }
   }
 
@@ -47,10 +49,10 @@ fn is_blocked_by(model: Model, conflicts: [Conflict]) -> Bool {
 }
 
 test "the named moves block the job by themselves, and each pair is needed for that" {
-  timing = each(Timing.all)
+  (timing, has_joins) = (each(Timing.all), each(false, true))
   var with_several = 0
   for seed in 0..2000 {
-    job = samples.random_job(seed)
+    job = samples.random_job(seed, has_joins)
     model = Model.new(job, timing)
     is_finished = ticks_from((0, 0), model.successors()).has(model.goal())
     if is_finished and not model.collides((0, 0), (0, 0)) { continue }
@@ -65,4 +67,28 @@ test "the named moves block the job by themselves, and each pair is needed for t
   }
 
   expect with_several >= 50
+}
+
+// Whether the heads can be too close anywhere on these two moves, or where they're parked.
+fn can_meet(model: Model, conflict: Conflict) -> Bool {
+  for i, a in model.first {
+    for j, b in model.second {
+      if conflict != (Conflict { first_move: a.move, second_move: b.move }) { continue }
+      next = (min(i + 1, model.goal().0), min(j + 1, model.goal().1))
+      if model.may_collide((i, j), next) { return true }
+    }
+  }
+
+  false
+}
+
+test "the heads really can meet in each pair that's named" {
+  (timing, has_joins) = (each(Timing.all), each(false, true))
+  for seed in 0..2000 {
+    job = samples.busy_job(seed, has_joins)
+    grid = Grid.new(job, timing)
+    if Chart.new(grid).outlook(start) is :both_finish(_) { continue }
+    model = Model.new(job, timing)
+    expect blocking_moves(grid).all(conflict => can_meet(model, conflict))
+  }
 }

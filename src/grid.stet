@@ -142,6 +142,16 @@ pub fn Grid.is_run_clear(self, side: Side, steps: Size, step: Size) -> Bool {
     and ahead.is_clear(track, steps, step)
 }
 
+// Whether the action keeps the part of the rule that's about the later moves of a stroke.
+pub fn Grid.is_clear_past_corners(self, state: State, action: Action) -> Bool {
+  require @has(state.after(action))
+
+  @timing == :clock
+    or action != :both
+    or (@first_ahead.is_clear(@first, state.first, state.second)
+      and @second_ahead.is_clear(@second, state.second, state.first))
+}
+
 pub fn sweep(track: Track, from: Size, to: Size) -> Sweep {
   require from < track.stops.size, to < track.stops.size
 

@@ -85,6 +85,18 @@ pub fn Model.forbids(self, from: Pair, to: Pair) -> Bool {
     or steps_to_come(@second, j).any(later => @may_collide((i, later), (i + 1, later + 1)))
 }
 
+// The part of that rule which is about the later moves of a stroke.
+pub fn Model.later_move_forbids(self, from: Pair, to: Pair) -> Bool {
+  (i, j) = from
+  if @timing == :clock or to != (i + 1, j + 1) { return false }
+  steps_to_come(@first, i)
+      .filter(later => @first[later].move != @first[i].move)
+      .any(later => @may_collide((later, j), (later + 1, j + 1)))
+    or steps_to_come(@second, j)
+      .filter(later => @second[later].move != @second[j].move)
+      .any(later => @may_collide((i, later), (i + 1, later + 1)))
+}
+
 // A step, and the rest of its stroke if it's part of one.
 fn steps_to_come(places: [Place], step: Int) -> List<Int> {
   var steps: List<Int> = [step]
