@@ -48,7 +48,7 @@ lost. Pass `-` to read the job from standard input.
 |-|-|
 | `clearance LENGTH` | The least distance between the heads, in a straight line from edge to edge. |
 | `head NAME size WIDTH DEPTH start X Y` | Begins one of the two heads. Positions are of its center. |
-| `move x\|y to POSITION [continuous] ["LABEL"]` | A head may wait before or after a continuous move, but not during it. |
+| `move x\|y to POSITION [continuous\|joined] ["LABEL"]` | A head may wait before or after a continuous move, but not during it. A joined move carries on from the one before, with no pause. |
 | `step LENGTH` | The farthest that a head goes in one tick. Above the heads it sets this for both. Under a head, it sets it for that head's later moves. |
 
 Numbers are millimeters, with up to three decimal places, and at most 100 m. Sizes, steps and the
@@ -57,6 +57,23 @@ of line break is refused, even in a comment.
 
 A job has no end line, so a file that's cut short may be read as a shorter job, with no warning. Check
 that the whole file has arrived before you trust its schedule.
+
+## Strokes
+A head may wait between two continuous moves. To take a cut or a bead round a corner without a pause,
+mark the later moves `joined`.
+
+    move x to 400 continuous "outline"
+    move y to 400 joined "outline"
+    move x to 0 joined "outline"
+    move y to 0 joined "outline"
+
+A continuous move and the joined moves that follow it, if any, make one *stroke*. The head may wait before
+the stroke's first step and after its last, and nowhere in between. Each move keeps its own number, label
+and step, and the report names a joined one as in `move 2 "outline" (line 5, joined)`.
+
+A joined move has to follow a continuous or joined move of the same head, and no move may have both words.
+A joined move that takes no steps doesn't break a stroke. The next continuous move begins a new one, and
+the head may wait before that.
 
 ## Following a schedule
 Both heads start at tick 0, and keep to one clock. Each move is cut into the fewest equal steps that
@@ -68,7 +85,7 @@ machine's timing and position error to the clearance, or use interlocks.
 
 ## Interlocks
 Real heads run late. `--interlocks` gives holds that keep them apart whatever their speeds, even if one
-stalls within a step or a continuous move. For the job above, it adds this after the waiting points.
+stalls within a step or a stroke. For the job above, it adds this after the waiting points.
 
     Interlocks:
     Head    Step    X    Y  Until step  Its X  Its Y  Where
@@ -89,7 +106,7 @@ even when neither has to wait. A head that follows closely behind the other may 
 step. Position error still has to be added to the clearance.
 
 With interlocks, both heads step in one tick only if each one's whole step is clear of the other's whole
-step and, if the other's move is continuous, of the rest of that move. The chart and the blocking moves go
+step and, if the other is on a stroke, of the rest of that stroke. The chart and the blocking moves go
 by that rule too. So the schedule may be slower, as this one is by a tick, and a job that the clock allows
 may have none.
 
@@ -105,7 +122,7 @@ The first head's steps go across, and the second's go up.
 | `o`, `W` | The schedule, and where a wait begins. |
 
 So a state may be marked `X` even though one head can reach its end, or is there already. That's when the
-other would then be partway through a continuous move, which it can neither pause nor safely complete.
+other would then be partway through a stroke, which it can neither pause nor safely complete.
 
 A large chart is shrunk to fit the terminal, and the picture has every state. Paths of 10,000 steps each
 take about 6 seconds and 800 MB. A job that may need more than 4,000 MB is refused, unless you raise

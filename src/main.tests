@@ -6,6 +6,7 @@ import ./samples { shuttle }
 
 const panel_job: [u8] = embed "../examples/panel.job"
 const interlock_cases = embed "golden/interlocks/"
+const stroke_cases = embed "golden/strokes/"
 
 fn with_tool(scene: fn()) {
   scenarios.run(main, autostart: false, files: [("crossing.job", samples.crossing)], scene)
@@ -67,9 +68,10 @@ test "says when the heads start or finish too close" with scenarios {
 test "the exit code, the report and both charts are all about the job that was read"
     with scenarios {
   (option, timing) = each(("", Timing.clock), (" --interlocks", Timing.interlocks))
+  has_joins = each(false, true)
   with_tool(
     () => for seed in 0..40 {
-      job = samples.random_job(seed)
+      job = samples.random_job(seed, has_joins)
       (chart, model) = (Chart.new(Grid.new(job, timing)), Model.new(job, timing))
       can_finish = ticks_from((0, 0), model.successors()).has(model.goal())
         and not model.collides((0, 0), (0, 0))
@@ -107,7 +109,9 @@ test "the example prints what README.md shows" with scenarios {
 
 fn case_file(name: Str) -> Text {
   if name == "panel.job" { return panel_job.utf8_lossy() }
-  file = interlock_cases.first_where(each => each.0 == name) else panic("the case has that file")
+  file = interlock_cases.first_where(each => each.0 == name)
+    else stroke_cases.first_where(each => each.0 == name)
+    else panic("the case has that file")
   file.1.utf8_lossy()
 }
 
@@ -128,6 +132,58 @@ test "a job that only the clock allows has no schedule with interlocks" with sce
       == CommandResult { exit_code: 1, stdout: case_file("clock.out") }
     expect read_file("out.svg") is some(picture)
       and picture.contains("no schedule exists with interlocks")
+  })
+}
+
+test "no head waits within a stroke, and the report says which moves are joined" with scenarios {
+  (name, option, exit_code) = each(
+    ("corner", "", 0),
+    ("plain", "", 0),
+    ("two", "", 0),
+    ("empty", "", 0),
+    ("stuck", "", 1),
+    ("locks", " --interlocks", 0),
+  )
+  with_tool(() => {
+    write_file("{name}.job", case_file("{name}.job"))
+    expect run_command("{name}.job{option}")
+      == CommandResult { exit_code, stdout: case_file("{name}.out") }
+  })
+}
+
+test "a joined move that has no stroke to carry on is refused" with scenarios {
+  with_tool(() => {
+    expect run_command("-", input: case_file(each("loose.job", "first.job")))
+      == refusal("line 6: a joined move has to follow a continuous or joined move")
+  })
+}
+
+test "with interlocks, a stroke is blocked by the move in which the heads meet" with scenarios {
+  // Only the clock lets b cross behind a, overtake it, and cross back ahead of it.
+  job = """
+    clearance 10
+    head a size 20 20 start 0 0
+      step 20
+      move x to 160 continuous
+      move x to 200 joined
+    head b size 20 20 start 0 -40
+      step 1000
+      move y to 40
+      move x to 200
+      move y to -40
+    """
+  with_tool(() => {
+    expect run_command("-", input: job).exit_code == 0
+    expect run_command("- --interlocks", input: job).stdout.starts_with("""
+      No schedule with interlocks exists on this step grid.
+
+      Blocking moves:
+        a move 1 (line 4, continuous) against b move 1 (line 8)
+        a move 2 (line 5, joined) against b move 3 (line 10)
+        a parked after move 2 (line 5, joined) against b move 3 (line 10)
+
+      Chart
+      """)
   })
 }
 

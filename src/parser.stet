@@ -109,18 +109,24 @@ fn Draft.add_head(edit self, arguments: [Str]) {
 }
 
 fn Draft.add_move(edit self, arguments: [Str], label: Str, line_number: Int) {
-  usage = `move x|y to POSITION [continuous] ["LABEL"]`
+  usage = `move x|y to POSITION [continuous|joined] ["LABEL"]`
   [axis_name, "to", position, ..] = arguments else fail expected(usage)
   axis = Axis.from_name(axis_name) else fail expected(usage)
   motion: Motion = match arguments[3..] {
     [] => :ordinary
     ["continuous"] => :continuous
+    ["joined"] => :joined
     else => fail expected(usage)
   }
 
   target = parse_coordinate(position)
   edit head = @heads.last() else fail InvalidLine { message: "a move needs a head line above it" }
   step = @step else fail InvalidLine { message: "a move needs a step line above it" }
+  is_after_stroke = head.moves.last() is some(last) and last.motion != :ordinary
+  if motion == :joined and not is_after_stroke {
+    fail InvalidLine { message: "a joined move has to follow a continuous or joined move" }
+  }
+
   head.moves.push(Move { axis, target, step, motion, label, line_number })
 }
 

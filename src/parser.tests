@@ -35,9 +35,9 @@ test "reads every part of a job" {
 }
 
 test "a job that's written out reads back the same, up to the largest positions" {
-  scale = each(1, 1237, 10_000_000)
+  (scale, has_joins) = (each(1, 1237, 10_000_000), each(false, true))
   for seed in 0..300 {
-    job = samples.enlarged(samples.random_job(seed), scale)
+    job = samples.enlarged(samples.random_job(seed, has_joins), scale)
     expect parse_job(samples.job_text(job)) == job
   }
 }
@@ -67,7 +67,29 @@ const head_b = "head b size 1 1 start 9 9\n"
 test "a move that's nearly right is refused, and not guessed at" {
   line = each("move x to 5 continous", "move z to 5", "move x 5", "move x to 5 y to 6", "move")
   expect complaint("step 1\n{head_a}{line}")
-    == `3: expected move x|y to POSITION [continuous] ["LABEL"]`
+    == `3: expected move x|y to POSITION [continuous|joined] ["LABEL"]`
+}
+
+test "a move can't be both continuous and joined" {
+  words = each("continuous joined", "joined continuous", "joined joined")
+  expect complaint("step 1\n{head_a}move x to 1 continuous\nmove x to 2 {words}")
+    == `4: expected move x|y to POSITION [continuous|joined] ["LABEL"]`
+}
+
+test "a joined move has to follow a continuous or joined move of the same head" {
+  stroke = "move x to 1 continuous\n"
+  above =
+    each("", "move x to 1\n", "{stroke}move x to 2\n", "{stroke}move x to 1\n", stroke + head_b)
+  expect complaint("step 1\n{head_a}{above}move y to 1 joined")
+    == "{3 + above.count("\n")}: a joined move has to follow a continuous or joined move"
+}
+
+test "a joined move keeps its own step and label, and other lines may come before it" {
+  job = parse_job(
+    sample.replace("head right", "\n# on\nstep 3\nmove x to 0 joined \"back\"\nhead right")
+  )
+  expect job.first.moves.last()
+    == Move { axis: :x, target: 0, step: 3000, motion: :joined, label: "back", line_number: 12 }
 }
 
 test "numbers are checked" {

@@ -121,9 +121,10 @@ fn number(word: Str) -> Int { word.to_int() else panic("the cell holds a number"
 fn counted(count: Int, noun: Str) -> Text { "{count} {noun}{if count == 1 { "" } else { "s" }}" }
 
 test "heads that follow the printed waits stay clear, and finish when the report says" {
+  has_joins = each(false, true)
   var all_rows = List<Text>()
   for seed in 0..2000 {
-    job = samples.random_job(seed)
+    job = samples.random_job(seed, has_joins)
     chart = Chart.new(Grid.new(job))
     route = quickest_route(chart, start) else continue
     (report, model) = (describe_schedule(job, chart.grid, route), Model.new(job))
@@ -148,6 +149,7 @@ test "heads that follow the printed waits stay clear, and finish when the report
   }
 
   expect not all_rows.any(row => row.contains("during") and row.contains("continuous"))
+  expect not all_rows.any(row => row.contains("during") and row.contains("joined"))
 }
 
 // Reads one row of the table of interlocks, and checks its other cells against the model.
@@ -176,9 +178,15 @@ fn read_hold(model: Model, row: [Str]) -> Hold {
 }
 
 test "heads that obey the printed interlocks are safe, and on time they keep the printed waits" {
+  has_joins = each(false, true)
   var row_counts = [0, 0]
   for seed in 0..2000 {
-    job = if seed % 2 == 0 { samples.random_job(seed) } else { samples.busy_job(seed) }
+    job = if seed % 2 == 0 {
+      samples.random_job(seed, has_joins)
+    } else {
+      samples.busy_job(seed, has_joins)
+    }
+
     chart = Chart.new(Grid.new(job, :interlocks))
     route = quickest_route(chart, start) else continue
     (report, model, machine) =
@@ -207,9 +215,10 @@ fn blocker_words(head: Head, index: Int) -> Text {
 }
 
 test "every blocking pair is printed, under the names that the job gives its moves" {
+  has_joins = each(false, true)
   var with_parked_head = 0
   for seed in 0..2000 {
-    job = samples.random_job(seed)
+    job = samples.random_job(seed, has_joins)
     (chart, model) = (Chart.new(Grid.new(job)), Model.new(job))
     if chart.outlook(start) is :both_finish(_) { continue }
 

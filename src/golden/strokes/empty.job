@@ -1,0 +1,10 @@
+clearance 50
+step 100
+head router size 100 100 start 900 300
+  move x to 100
+head gluer size 100 100 start 0 0
+  move x to 0 continuous
+  move x to 400 joined
+  move y to 0 joined
+  step 200
+  move y to 400 joined
