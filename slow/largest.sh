@@ -21,6 +21,15 @@ lane_job 'x to 50' 'x to 60' | "$PROGRAM" - --svg chart.svg > out || code=$?
 [ "$code" = 1 ]
 grep -qF 'The heads are too close where they finish.' out
 
+# Both heads turn a corner at every step of one stroke.
+awk 'BEGIN { print "clearance 10\nstep 1"; for (x = 0; x <= 100; x += 100) {
+  printf "head at_%d size 10 10 start %d 0\n", x, x
+  for (i = 1; i <= 9000; i++) {
+    printf "move x to %d %s\nmove y to %d joined\n", x + i, i == 1 ? "continuous" : "joined", i
+  }
+} }' | "$PROGRAM" - --interlocks --svg chart.svg > out
+grep -qF 'Both heads finish in 18,000 ticks.' out
+
 # The longest and thinnest grid, in which one head takes 25 million steps.
 printf 'clearance 1\nstep 0.004\nhead a size 1 1 start 0 0\nmove x to 100000\nhead b size 1 1 start 5 50\n' |
   "$PROGRAM" - --svg chart.svg > out

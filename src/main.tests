@@ -291,10 +291,17 @@ fn follower(name: Str, from: Int, steps: Int, label: Str = "") -> Text {
   "head {name} size 100 100 start {from} 0\nmove x to {from + 100 * steps} \"seam{label}\"\n"
 }
 
+// The same head, with all of its moves made into one stroke.
+fn as_one_stroke(head: Text) -> Text {
+  lines = head.lines()
+  "{lines[0]}\n{lines[1]} continuous\n" + lines[2..].map(line => "{line} joined\n").join("")
+}
+
 // Two heads, with paths that grow with `size`, and the exit code for them.
 fn growing_jobs(size: Int) -> List<(List<Text>, Int)> {
   parked = shuttle(-300, -300, 0)
   fine_move = "head fine size 100 100 start 0 0\nstep 1\nmove x to {size}\n"
+  stroke = as_one_stroke(shuttle(0, 100, size))
   [
     ([follower("a", 0, size), follower("b", 110, size)], 0),
     ([follower("a", 0, size, label: "m".repeat(1500)), follower("b", 110, size)], 0),
@@ -305,6 +312,9 @@ fn growing_jobs(size: Int) -> List<(List<Text>, Int)> {
     ([shuttle(0, 100, size), shuttle(400, -400, 0)], 1),
     ([shuttle(0, 100, size), shuttle(300, 200, size)], 1),
     ([shuttle(0, 100, size), shuttle(300, 200, size) + "move x to 300\n"], 0),
+    ([stroke, shuttle(-300, -400, 0)], 0),
+    ([stroke, as_one_stroke(shuttle(400, 300, size))], 0),
+    ([stroke, as_one_stroke(shuttle(300, 200, size))], 1),
   ]
 }
 
