@@ -51,6 +51,10 @@ pub fn Grid.track(self, side: Side) -> read Track {
   if side == :first { @first } else { @second }
 }
 
+pub fn Grid.lookahead(self, side: Side) -> read Lookahead {
+  if side == :first { @first_ahead } else { @second_ahead }
+}
+
 pub fn Grid.goal(self) -> State {
   State { first: @first.step_count(), second: @second.step_count() }
 }
@@ -124,22 +128,15 @@ fn Grid.stays_clear_without_a_clock(self, from: State, to: State) -> Bool {
 
   (a, b) = (sweep(@first, from.first, to.first), sweep(@second, from.second, to.second))
   proof steady_heads_are_clear(a, b, @clearance)
-  if not stay_clear_at_any_speed(a, b, @clearance) { return false }
-  if from.first == to.first or from.second == to.second { return true }
+  if from.first == to.first or from.second == to.second {
+    return stay_clear_at_any_speed(a, b, @clearance)
+  }
 
   // Either head may stall on its step, while the other runs on to where it can be held.
-  @is_run_clear(:first, from.first, from.second) and @is_run_clear(:second, from.second, from.first)
-}
-
-// A head sets off after `steps` steps, and runs to where it can next be held. Returns whether all
-// of that is clear of the other's `step`.
-pub fn Grid.is_run_clear(self, side: Side, steps: Size, step: Size) -> Bool {
-  proved require @timing == :interlocks
-
-  (track, other) = (@track(side), @track(side.other()))
-  ahead = if side == :first { @first_ahead } else { @second_ahead }
-  stay_clear_at_any_speed(track.straight_run(steps), sweep(other, step, step + 1), @clearance)
-    and ahead.is_clear(track, steps, step)
+  stay_clear_at_any_speed(@first.straight_run(from.first), b, @clearance)
+    and stay_clear_at_any_speed(@second.straight_run(from.second), a, @clearance)
+    and @first_ahead.is_clear(@first, from.first, from.second)
+    and @second_ahead.is_clear(@second, from.second, from.first)
 }
 
 // Whether the action keeps the part of the rule that's about the later moves of a stroke.

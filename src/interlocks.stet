@@ -99,8 +99,12 @@ fn steps_to_clear(grid: Grid, side: Side, steps: Size, others: Size) -> Size {
   claim result <= others
   claim every step in result..others { is_run_clear(grid, side, steps, step) }
 
+  (track, other) = (grid.track(side), grid.track(side.other()))
+  (run, ahead) = (track.straight_run(steps), grid.lookahead(side))
   for step in reverse 0..others {
-    if not grid.is_run_clear(side, steps, step) { return step + 1 }
+    is_clear = stay_clear_at_any_speed(run, sweep(other, step, step + 1), grid.clearance)
+      and ahead.is_clear(track, steps, step)
+    if not is_clear { return step + 1 }
   }
 
   0
