@@ -12,7 +12,8 @@ part proofs/blocking
 
 import ./chart { fewest_ticks, is_on, no_route_is_quicker, steps_left }
 import ./grid {
-  Action, Grid, Route, State, advances_or_waits, keeps_clearance, start, tick_ends_clear,
+  Action, Grid, Route, State, advances_or_waits, clears_later_moves, keeps_clearance, start,
+  tick_ends_clear,
 }
 import ./track { Track }
 
@@ -259,7 +260,8 @@ spec fn is_obstacle(grid: Grid, obstacles: Obstacles, state: State) -> Bool {
 spec fn is_open_tick(grid: Grid, obstacles: Obstacles, from: State, to: State) -> Bool {
   advances_or_waits(grid.first, from.first, to.first)
     and advances_or_waits(grid.second, from.second, to.second)
-    and (keeps_clearance(grid, from, to) or not is_obstacle(grid, obstacles, from))
+    and (keeps_clearance(grid, from, to)
+      or (not is_obstacle(grid, obstacles, from) and clears_later_moves(grid, from, to)))
 }
 
 spec fn leads_to(grid: Grid, obstacles: Obstacles, route: [State], end: State) -> Bool {

@@ -1,12 +1,12 @@
 // The grid of joint positions, with the first head's progress across and the second's up, and the
 // rules for getting from one state to the next.
 import ./geometry {
-  Length, Point, Sweep, is_always_clear, is_clear_anywhere, lies_on, parts_are_clear, stay_clear,
-  stay_clear_at_any_speed, steady_heads_are_clear, sweep_ends_clear,
+  Length, Point, Sweep, is_always_clear, is_clear_anywhere, lies_on, parts_are_clear, runs_join,
+  either_order, stay_clear, stay_clear_at_any_speed, steady_heads_are_clear, sweep_ends_clear,
 }
 import ./job { Head, Job, Side }
-import ./lookahead { Lookahead }
-import ./track { Track, continuous_move_goes_on, is_track_of }
+import ./lookahead { Lookahead, looks_ahead }
+import ./track { Track, is_track_of, stroke_goes_on }
 
 pub type Grid {
   pub readonly clearance: Length,
@@ -16,6 +16,11 @@ pub type Grid {
   first_ahead: Lookahead,
   second_ahead: Lookahead,
 }
+  claim runs_straight(@first) and runs_straight(@second)
+  claim if @timing == :interlocks {
+    looks_ahead(@first_ahead, @first, @second, @clearance)
+      and looks_ahead(@second_ahead, @second, @first, @clearance)
+  }
 
 // What keeps the heads apart.
 pub type Timing =
@@ -38,6 +43,8 @@ pub fn Grid.new(job: Job, timing: Timing = :clock) -> Grid {
   claim is_grid_of(job, result) and result.timing == timing
 
   (clearance, first, second) = (job.clearance, Track.new(job.first), Track.new(job.second))
+  proof track_runs_straight(job.first, first)
+  proof track_runs_straight(job.second, second)
   (first_ahead, second_ahead) = match timing {
     :clock => (Lookahead.unused(), Lookahead.unused())
     :interlocks =>
@@ -52,6 +59,10 @@ pub fn Grid.track(self, side: Side) -> read Track {
 }
 
 pub fn Grid.lookahead(self, side: Side) -> read Lookahead {
+  claim if @timing == :interlocks {
+    looks_ahead(result, @track(side), @track(side.other()), @clearance)
+  }
+
   if side == :first { @first_ahead } else { @second_ahead }
 }
 
@@ -105,6 +116,7 @@ pub fn Grid.is_one_finished(self, state: State) -> Bool {
 
 fn Grid.stays_clear(self, from: State, to: State) -> Bool {
   require @has(from), @has(to)
+  proved require is_one_tick(from, to)
   claim result == keeps_clearance(self, from, to)
 
   if @timing == :interlocks { return @stays_clear_without_a_clock(from, to) }
@@ -117,6 +129,7 @@ fn Grid.stays_clear(self, from: State, to: State) -> Bool {
 
 fn Grid.stays_clear_without_a_clock(self, from: State, to: State) -> Bool {
   require @has(from), @has(to)
+  proved require @timing == :interlocks and is_one_tick(from, to)
   claim result == is_clear_without_a_clock(self, from, to)
   claim if result {
     is_always_clear(
@@ -132,6 +145,10 @@ fn Grid.stays_clear_without_a_clock(self, from: State, to: State) -> Bool {
     return stay_clear_at_any_speed(a, b, @clearance)
   }
 
+  proof either_order(a, b, @clearance)
+  proof run_splits_at_corner(@first, from.first, b, @clearance)
+  proof run_splits_at_corner(@second, from.second, a, @clearance)
+
   // Either head may stall on its step, while the other runs on to where it can be held.
   stay_clear_at_any_speed(@first.straight_run(from.first), b, @clearance)
     and stay_clear_at_any_speed(@second.straight_run(from.second), a, @clearance)
@@ -142,6 +159,23 @@ fn Grid.stays_clear_without_a_clock(self, from: State, to: State) -> Bool {
 // Whether the action keeps the part of the rule that's about the later moves of a stroke.
 pub fn Grid.is_clear_past_corners(self, state: State, action: Action) -> Bool {
   require @has(state.after(action))
+  claim result == clears_later_moves(self, state, state.after(action))
+  claim if keeps_clearance(self, state, state.after(action)) { result } by {
+    if action == :both {
+      run_splits_at_corner(
+        @first,
+        state.first,
+        stretch(@second, state.second, state.second + 1),
+        @clearance,
+      )
+      run_splits_at_corner(
+        @second,
+        state.second,
+        stretch(@first, state.first, state.first + 1),
+        @clearance,
+      )
+    }
+  }
 
   @timing == :clock
     or action != :both
@@ -153,6 +187,10 @@ pub fn sweep(track: Track, from: Size, to: Size) -> Sweep {
   require from < track.stops.size, to < track.stops.size
 
   Sweep { outline: track.outline, from: track.stops[from].at, to: track.stops[to].at }
+}
+
+spec fn is_one_tick(from: State, to: State) -> Bool {
+  0 <= to.first - from.first <= 1 and 0 <= to.second - from.second <= 1
 }
 
 // The rest of this file states the rules that every schedule is judged by, apart from the code.
@@ -177,15 +215,48 @@ pub spec fn keeps_clearance(grid: Grid, from: State, to: State) -> Bool {
 }
 
 // Every place on one head's step is clear of every place on the other's. If both step, each step is
-// also clear of the rest of the other's continuous move.
+// also clear of the rest of the other's stroke.
 pub spec fn is_clear_without_a_clock(grid: Grid, from: State, to: State) -> Bool {
   a = stretch(grid.first, from.first, to.first)
   b = stretch(grid.second, from.second, to.second)
   is_clear_anywhere(a, b, grid.clearance)
     and (from.first == to.first
       or from.second == to.second
-      or (is_clear_anywhere(a, unheld(grid.second, from.second, to.second), grid.clearance)
-        and is_clear_anywhere(unheld(grid.first, from.first, to.first), b, grid.clearance)))
+      or (is_clear_until_held(grid.first, from.first, b, grid.clearance)
+        and is_clear_until_held(grid.second, from.second, a, grid.clearance)))
+}
+
+// A head sets off after `steps` steps. This says whether each step that it takes is clear of
+// `other`, until it next gets to where it may wait.
+pub spec fn is_clear_until_held(track: Track, steps: Int, other: Sweep, clearance: Int) -> Bool {
+  decreases track.stops.size - steps
+
+  is_clear_anywhere(stretch(track, steps, steps + 1), other, clearance)
+    and (not must_go_on(track, steps + 1)
+      or is_clear_until_held(track, steps + 1, other, clearance))
+}
+
+// The same, for just those steps that belong to later moves.
+pub spec fn is_clear_past_corner(track: Track, steps: Int, other: Sweep, clearance: Int) -> Bool {
+  decreases track.stops.size - steps
+
+  if not must_go_on(track, steps + 1) { return true }
+  if move_at(track, steps + 1) == move_at(track, steps) {
+    is_clear_past_corner(track, steps + 1, other, clearance)
+  } else {
+    is_clear_until_held(track, steps + 1, other, clearance)
+  }
+}
+
+// The part of the rule for stepping together that isn't about the moves that the heads are on.
+pub spec fn clears_later_moves(grid: Grid, from: State, to: State) -> Bool {
+  a = stretch(grid.first, from.first, to.first)
+  b = stretch(grid.second, from.second, to.second)
+  grid.timing == :clock
+    or from.first == to.first
+    or from.second == to.second
+    or (is_clear_past_corner(grid.first, from.first, b, grid.clearance)
+      and is_clear_past_corner(grid.second, from.second, a, grid.clearance))
 }
 
 // The way from one stop to another.
@@ -193,18 +264,20 @@ pub spec fn stretch(track: Track, from: Int, to: Int) -> Sweep {
   Sweep { outline: track.outline, from: place(track, from), to: place(track, to) }
 }
 
-// The same, and then the rest of the move if the head can't be held at `to`.
-pub spec fn unheld(track: Track, from: Int, to: Int) -> Sweep {
-  if track.stops.get(to) is some(stop)
-      and not stop.may_wait
-      and track.move_ends.get(stop.move) is some(end) {
-    Sweep { ..stretch(track, from, to), to: end }
+// A step, and then the rest of its move if the head can't be held after it.
+pub spec fn straight_run(track: Track, steps: Int) -> Sweep {
+  if must_go_on(track, steps + 1) and track.move_ends.get(move_at(track, steps)) is some(end) {
+    Sweep { ..stretch(track, steps, steps + 1), to: end }
   } else {
-    stretch(track, from, to)
+    stretch(track, steps, steps + 1)
   }
 }
 
 spec fn place(track: Track, steps: Int) -> Point { (track.stops.get(steps) else track.stops[0]).at }
+
+pub spec fn move_at(track: Track, steps: Int) -> Int {
+  (track.stops.get(steps) else track.stops[0]).move
+}
 
 // A head takes exactly its next step, or else waits where it may.
 pub spec fn advances_or_waits(track: Track, from: Size, to: Size) -> Bool {
@@ -243,17 +316,27 @@ pub spec fn may_wait(track: Track, steps: Int) -> Bool {
   track.stops.get(steps) is some(stop) and stop.may_wait
 }
 
-// From any stop, a head goes straight along an axis to where it can next be held.
+pub spec fn must_go_on(track: Track, steps: Int) -> Bool {
+  track.stops.get(steps) is some(stop) and not stop.may_wait
+}
+
+// From any stop, a head goes straight along an axis to where it can next be held or its move ends.
 pub spec fn runs_straight(track: Track) -> Bool {
   opaque
   every steps in 0..track.stops.size - 1 { is_straight_from(track, steps) }
 }
 
 pub spec fn is_straight_from(track: Track, steps: Int) -> Bool {
-  run = unheld(track, steps, steps + 1)
+  run = straight_run(track, steps)
   (run.from.x == run.to.x or run.from.y == run.to.y)
     and lies_on(place(track, steps + 1), run)
-    and (may_wait(track, steps + 1) or unheld(track, steps + 1, steps + 2).to == run.to)
+    and if move_at(track, steps + 1) != move_at(track, steps) {
+      place(track, steps + 1) == run.to
+    } else if must_go_on(track, steps + 1) {
+      straight_run(track, steps + 1).to == run.to
+    } else {
+      may_wait(track, steps)
+    }
 }
 
 pub proof fn run_is_straight(track: Track, steps: Int) {
@@ -266,8 +349,26 @@ pub proof fn track_runs_straight(head: Head, track: Track) {
   claim runs_straight(track)
 
   prove every steps in 0..track.stops.size - 1 { is_straight_from(track, steps) } by {
-    continuous_move_goes_on(head, track, steps)
+    stroke_goes_on(head, track, steps)
+    if steps + 2 < track.stops.size { stroke_goes_on(head, track, steps + 1) }
   }
+}
+
+// What a head has to do before it can be held is a straight run, and then any later moves.
+pub proof fn run_splits_at_corner(track: Track, steps: Int, other: Sweep, clearance: Int) {
+  require runs_straight(track), 0 <= steps < track.stops.size - 1
+  claim is_clear_until_held(track, steps, other, clearance)
+    == (is_clear_anywhere(straight_run(track, steps), other, clearance)
+      and is_clear_past_corner(track, steps, other, clearance))
+  decreases track.stops.size - steps
+
+  run_is_straight(track, steps)
+  if not must_go_on(track, steps + 1) or move_at(track, steps + 1) != move_at(track, steps) {
+    return
+  }
+
+  run_splits_at_corner(track, steps + 1, other, clearance)
+  runs_join(straight_run(track, steps), place(track, steps + 1), other, clearance)
 }
 
 pub proof fn tick_ends_clear(grid: Grid, from: State, to: State) {

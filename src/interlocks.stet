@@ -6,15 +6,15 @@ part proofs/interlocks
 
 import ./chart { Chart, is_on }
 import ./geometry {
-  Sweep, either_order, is_clear_anywhere, parts_are_clear, runs_join, stay_clear_at_any_speed,
+  Sweep, either_order, is_clear_anywhere, parts_are_clear, stay_clear_at_any_speed,
   steady_heads_are_clear,
 }
 import ./grid {
-  Action, Grid, State, is_clear_without_a_clock, is_grid_of, is_legal_tick, is_way_to_finish,
-  keeps_clearance, may_wait, never_idles, run_is_straight, runs_straight, start, stretch, sweep,
-  tick_ends_clear, track_runs_straight, unheld,
+  Action, Grid, State, is_clear_without_a_clock, is_clear_until_held, is_legal_tick,
+  is_way_to_finish, keeps_clearance, may_wait, never_idles, run_splits_at_corner, start, stretch,
+  sweep, tick_ends_clear,
 }
-import ./job { Job, Side }
+import ./job { Side }
 import ./route { quickest_route }
 import ./track { Track }
 
@@ -24,8 +24,6 @@ pub data Interlock { side: Side, steps: Size, until: Size }
 // Returns the first head's interlocks and then the second's, each by step.
 pub fn list_interlocks(grid: Grid, route: [State]) -> List<Interlock> {
   proved require is_schedule(grid, route)
-    and runs_straight(grid.first)
-    and runs_straight(grid.second)
 
   // At any speeds, the heads keep the clearance, and are never both held.
   claim are_safe(grid, result)
@@ -96,6 +94,7 @@ fn interlocks_of(grid: Grid, route: [State], side: Side) -> List<Interlock> {
 // A head sets off after `steps` steps, and runs to where it can next be held. Returns how many of
 // the other's first `others` steps have to be over by then, for the rest to be out of its way.
 fn steps_to_clear(grid: Grid, side: Side, steps: Size, others: Size) -> Size {
+  proved require grid.timing == :interlocks
   claim result <= others
   claim every step in result..others { is_run_clear(grid, side, steps, step) }
 
@@ -104,6 +103,7 @@ fn steps_to_clear(grid: Grid, side: Side, steps: Size, others: Size) -> Size {
   for step in reverse 0..others {
     is_clear = stay_clear_at_any_speed(run, sweep(other, step, step + 1), grid.clearance)
       and ahead.is_clear(track, steps, step)
+    proof run_splits_at_corner(track, steps, stretch(other, step, step + 1), grid.clearance)
     if not is_clear { return step + 1 }
   }
 
@@ -195,22 +195,13 @@ spec fn is_run_on_time(grid: Grid, interlocks: [Interlock], route: [State]) -> B
 }
 
 // Whatever interlocks might make a run safe, a schedule is found, and it's at least as quick.
-pub proof fn no_safe_run_is_quicker(
-  job: Job,
-  chart: Chart,
-  interlocks: List<Interlock>,
-  run: List<State>,
-) {
-  require is_grid_of(job, chart.grid), is_run_on_time(chart.grid, interlocks, run)
+pub proof fn no_safe_run_is_quicker(chart: Chart, interlocks: List<Interlock>, run: List<State>) {
+  require is_run_on_time(chart.grid, interlocks, run)
   require are_safe(chart.grid, interlocks), stand_at_waits(chart.grid, interlocks)
   claim if quickest_route(chart, start) returns found {
     found is some(route) and route.size <= run.size
   }
 
-  // The rule for stepping together asks no more than it has to, since both heads' runs are
-  // straight.
-  track_runs_straight(job.first, chart.grid.first)
-  track_runs_straight(job.second, chart.grid.second)
   prove every tick in 0..run.size {
     keeps_clearance(chart.grid, run[tick], run[tick])
       and (tick == 0 or is_legal_tick(chart.grid, run[tick - 1], run[tick]))

@@ -2,7 +2,10 @@
 // ends, so interlocks have to know whether all the rest of it is clear of a step of the other head.
 // That's worked out once, from the end backward, or the time would go by the strokes' moves too.
 import ./geometry { Length, stay_clear_at_any_speed }
-import ./grid { sweep }
+import ./grid {
+  is_clear_past_corner, is_clear_until_held, move_at, must_go_on, run_is_straight,
+  run_splits_at_corner, runs_straight, stretch, sweep,
+}
 import ./track { Track }
 
 // is_clear_after[move][step] says whether the later moves of that move's stroke are clear of that
@@ -13,18 +16,43 @@ pub type Lookahead { is_clear_after: List<List<Bool>> }
 pub fn Lookahead.unused() -> Lookahead { Lookahead { is_clear_after: [] } }
 
 pub fn Lookahead.new(track: Track, other: Track, clearance: Length) -> Lookahead {
+  proved require runs_straight(track)
+  claim looks_ahead(result, track, other, clearance)
+
   var ahead = Lookahead { is_clear_after: List.filled(track.move_ends.size, List<Bool>()) }
   for steps in reverse 1..track.step_count() {
+    invariant is_right_from(ahead, track, other, clearance, max(steps - 1, 0))
+    invariant is_blank_up_to(ahead, track, steps - 1)
+
+    proof run_is_straight(track, steps)
     (before, stop) = (track.stops[steps - 1], track.stops[steps])
     if stop.may_wait or stop.move == before.move { continue }
-    run = track.straight_run(steps)
-    ahead.is_clear_after[before.move] = List.filled_by(other.step_count(), step => {
-      stay_clear_at_any_speed(run, sweep(other, step, step + 1), clearance)
-        and ahead.is_clear(track, steps, step)
-    })
+    ahead.is_clear_after[before.move] = ahead.clear_steps(track, steps, other, clearance)
   }
 
   ahead
+}
+
+// Returns whether each of the other's steps is clear of all the rest of a stroke.
+fn Lookahead.clear_steps(
+  self,
+  track: Track,
+  steps: Size,
+  other: Track,
+  clearance: Length,
+) -> List<Bool> {
+  proved require runs_straight(track) and steps < track.stops.size - 1
+  proved require is_right_from(self, track, other, clearance, steps)
+  claim result.size == other.stops.size - 1 and every step, is_clear in result {
+    is_clear == is_clear_until_held(track, steps, stretch(other, step, step + 1), clearance)
+  }
+
+  run = track.straight_run(steps)
+  List.filled_by(other.step_count(), step => {
+    proof run_splits_at_corner(track, steps, stretch(other, step, step + 1), clearance)
+    stay_clear_at_any_speed(run, sweep(other, step, step + 1), clearance)
+      and @is_clear(track, steps, step)
+  })
 }
 
 // A head sets off after `steps` steps. Returns whether the later moves that it's then bound to make
@@ -33,4 +61,45 @@ pub fn Lookahead.is_clear(self, track: Track, steps: Size, step: Size) -> Bool {
   if track.stops[steps + 1].may_wait { return true }
   later = @is_clear_after[track.stops[steps].move]
   later.is_empty() or later[step]
+}
+
+// Whether `Lookahead.is_clear` gives the rule's answer, for any two steps.
+pub spec fn looks_ahead(ahead: Lookahead, track: Track, other: Track, clearance: Int) -> Bool {
+  opaque
+  is_right_from(ahead, track, other, clearance, 0)
+}
+
+spec fn is_right_from(
+  ahead: Lookahead,
+  track: Track,
+  other: Track,
+  clearance: Int,
+  from: Int,
+) -> Bool {
+  ahead.is_clear_after.size == track.move_ends.size and every steps in from..track.stops.size - 1 {
+    if must_go_on(track, steps + 1) {
+      ahead.is_clear_after.get(move_at(track, steps)) is some(later)
+        and is_right(later, track, steps, other, clearance)
+    }
+  }
+}
+
+spec fn is_right(later: [Bool], track: Track, steps: Int, other: Track, clearance: Int) -> Bool {
+  (later.size == 0 or later.size == other.stops.size - 1)
+    and every step in 0..other.stops.size - 1 {
+      (later.size == 0 or later[step])
+        == is_clear_past_corner(track, steps, stretch(other, step, step + 1), clearance)
+    }
+}
+
+// Whether the moves before that of this step have no lists yet, and nor does its own if the head
+// may wait at the end of the step and the move.
+spec fn is_blank_up_to(ahead: Lookahead, track: Track, steps: Int) -> Bool {
+  ends_stroke =
+    not must_go_on(track, steps + 1) and move_at(track, steps + 1) != move_at(track, steps)
+  every move, later in ahead.is_clear_after {
+    if move < move_at(track, steps) or (move == move_at(track, steps) and ends_stroke) {
+      later.size == 0
+    }
+  }
 }

@@ -2,7 +2,7 @@
 import unicode
 import ./blocking { blocking_moves }
 import ./chart { fewest_ticks }
-import ./grid { Grid, State, is_grid_of, is_way_to_finish, never_idles, start, track_runs_straight }
+import ./grid { Grid, State, is_grid_of, is_way_to_finish, never_idles, start }
 import ./interlocks { Interlock, list_interlocks }
 import ./job { Head, Job, Side, in_millimeters }
 import ./track { Track }
@@ -32,9 +32,6 @@ pub fn describe_schedule(job: Job, grid: Grid, route: [State]) -> Text {
 
   if grid.timing == :clock { return text }
 
-  // The interlocks rely on both heads' continuous moves being straight.
-  proof track_runs_straight(job.first, grid.first)
-  proof track_runs_straight(job.second, grid.second)
   interlocks = list_interlocks(grid, route)
   if interlocks.is_empty() { return text + "\nNo interlocks are needed.\n" }
   text + "\nInterlocks:\n" + interlock_table(job, grid, interlocks)

@@ -15,7 +15,7 @@ pub type Track {
   pub readonly move_ends: List<Point>,
 } where stops.size > 0
   claim every stop in @stops { stop.may_wait or stop.move < @move_ends.size }
-  claim @stops[@stops.size - 1].may_wait
+  claim @stops[0].may_wait and @stops[@stops.size - 1].may_wait
   claim every later in 0..@stops.size {
     every earlier in 0..later { @stops[earlier].move <= @stops[later].move }
   }
@@ -26,6 +26,8 @@ pub fn Track.new(head: Head) -> Track {
   // A head may wait anywhere but between two steps of one stroke.
   claim every n, stop in result.stops {
     stop.may_wait == not is_inside_stroke(head, result.stops, n)
+  } by {
+    waits_are_outside_strokes(head, result, n)
   }
 
   var stops = List<Stop>(), move_ends = List<Point>(), from = head.start, stroke_start = 0
@@ -153,6 +155,8 @@ pub spec fn steps_before(head: Head, index: Int) -> Int {
 
 // The same, but for a joined move it counts only the steps before its stroke began.
 spec fn steps_before_stroke(head: Head, index: Int) -> Int {
+  claim 0 <= result <= steps_before(head, index)
+
   if head.moves.get(index) is some(move) and move.motion == :joined {
     steps_before_stroke(head, index - 1)
   } else {

@@ -110,7 +110,8 @@ spec fn is_way_on(
   is_marked(regions, next, :goal_side)
     and advances_or_waits(grid.first, state.first, next.first)
     and advances_or_waits(grid.second, state.second, next.second)
-    and (is_lifted or keeps_clearance(grid, state, next))
+    and (keeps_clearance(grid, state, next)
+      or (is_lifted and clears_later_moves(grid, state, next)))
 }
 
 spec fn has_way_on(grid: Grid, regions: [List<Region>], state: State, is_lifted: Bool) -> Bool {
@@ -353,19 +354,18 @@ proof fn no_way_past_all_conflicts(grid: Grid) {
   }
 }
 
-// With nothing in the way, the heads can both keep going until they finish.
+// With nothing in the way, the heads can take turns until they finish.
 proof fn nothing_stops(grid: Grid, obstacles: Obstacles, state: State) {
   require includes(:only(SpecSet<Conflict>()), obstacles),
     is_on(grid, state),
+    state.second == 0 or state.first == goal_of(grid).first,
     can_reach(grid, obstacles, state)
   claim can_finish(grid, obstacles)
   decreases steps_left(grid, state)
 
   if state == goal_of(grid) { return }
-  spec next = State {
-    first: min(state.first + 1, goal_of(grid).first),
-    second: min(state.second + 1, goal_of(grid).second),
-  }
+  spec next =
+    state.after(if state.first < goal_of(grid).first { :first_only } else { :second_only })
 
   one_more_tick(grid, obstacles, state, next)
   nothing_stops(grid, obstacles, next)

@@ -360,10 +360,15 @@ pub proof fn either_order(a: Sweep, b: Sweep, clearance: Int) {
   nearest_places_decide(b, a, clearance)
 }
 
-// A head that's clear of both parts of a straight run is clear of the whole.
-pub proof fn runs_join(a: Sweep, whole: Sweep, middle: Point, clearance: Int) {
+// A straight run is clear of a head exactly when both of its parts are.
+pub proof fn runs_join(whole: Sweep, middle: Point, other: Sweep, clearance: Int) {
   require whole.from.x == whole.to.x or whole.from.y == whole.to.y, lies_on(middle, whole)
-  require is_clear_anywhere(a, Sweep { ..whole, to: middle }, clearance)
-  require is_clear_anywhere(a, Sweep { ..whole, from: middle }, clearance)
-  claim is_clear_anywhere(a, whole, clearance)
+
+  spec early = Sweep { ..whole, to: middle }
+  spec late = Sweep { ..whole, from: middle }
+  claim is_clear_anywhere(whole, other, clearance)
+    == (is_clear_anywhere(early, other, clearance) and is_clear_anywhere(late, other, clearance))
+
+  parts_are_clear(whole, other, early, other, clearance)
+  parts_are_clear(whole, other, late, other, clearance)
 }

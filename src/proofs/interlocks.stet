@@ -39,8 +39,9 @@ spec fn has_hold(interlocks: [Interlock], side: Side, from: Int, to: Int, until:
 
 // Whether a head's run from `steps` to where it can next be held is clear of one step of the other.
 spec fn is_run_clear(grid: Grid, side: Side, steps: Int, step: Int) -> Bool {
-  is_clear_anywhere(
-    unheld(own_track(grid, side), steps, steps + 1),
+  is_clear_until_held(
+    own_track(grid, side),
+    steps,
     stretch(other_track(grid, side), step, step + 1),
     grid.clearance,
   )
@@ -147,7 +148,7 @@ proof fn less_is_on_time(route: [State], side: Side, steps: Int, most: Int, unti
   }
 }
 
-// Partway through a continuous move, a head is guarded by what held at the move's start, and by the
+// Partway through a stroke, a head is guarded by what held at the stroke's start, and by the
 // rule for stepping together since then.
 proof fn every_step_is_guarded(
   grid: Grid,
@@ -157,7 +158,7 @@ proof fn every_step_is_guarded(
   tick: Int,
   step: Int,
 ) {
-  require is_plan(grid, route, interlocks), runs_straight(own_track(grid, side))
+  require is_plan(grid, route, interlocks)
   require 0 <= tick < route.size - 1,
     steps_in(route, side, tick),
     0 <= step < others_at(route, side, tick)
@@ -168,18 +169,8 @@ proof fn every_step_is_guarded(
   spec track = own_track(grid, side)
   if may_wait(track, steps) { return }
   one_tick(grid, route, tick - 1)
-  spec theirs = stretch(other_track(grid, side), step, step + 1)
-  parts_are_clear(
-    unheld(track, steps - 1, steps),
-    theirs,
-    unheld(track, steps, steps + 1),
-    theirs,
-    grid.clearance,
-  )
   if step < others_at(route, side, tick - 1) {
     every_step_is_guarded(grid, route, interlocks, side, tick - 1, step)
-  } else {
-    either_order(unheld(track, steps - 1, steps), theirs, grid.clearance)
   }
 }
 
@@ -193,7 +184,7 @@ proof fn leader_is_clear(
   tick: Int,
   now: Progress,
 ) {
-  require is_plan(grid, route, interlocks), runs_straight(own_track(grid, side))
+  require is_plan(grid, route, interlocks)
   require 0 <= tick < route.size - 1, is_possible(grid, now), obeys(interlocks, now)
   require own_steps(now.begun, side) == own_at(route, side, tick + 1), steps_in(route, side, tick)
   require other_steps(now.begun, side) <= others_at(route, side, tick + 1)
@@ -210,7 +201,7 @@ proof fn leader_is_clear(
   if step < others_at(route, side, tick) {
     every_step_is_guarded(grid, route, interlocks, side, tick, step)
     parts_are_clear(
-      unheld(track, steps, steps + 1),
+      stretch(track, steps, steps + 1),
       stretch(other, step, step + 1),
       mine,
       theirs,
@@ -230,7 +221,7 @@ proof fn clear_up_to(
   tick: Int,
   now: Progress,
 ) {
-  require is_plan(grid, route, interlocks), runs_straight(grid.first), runs_straight(grid.second)
+  require is_plan(grid, route, interlocks)
   require 0 <= tick < route.size, is_possible(grid, now), obeys(interlocks, now)
   require now.begun.first <= route[tick].first, now.begun.second <= route[tick].second
   claim is_clear_when(grid, now)
@@ -246,7 +237,7 @@ proof fn clear_up_to(
 }
 
 proof fn plan_is_safe(grid: Grid, route: [State], interlocks: [Interlock]) {
-  require is_plan(grid, route, interlocks), runs_straight(grid.first), runs_straight(grid.second)
+  require is_plan(grid, route, interlocks)
   claim are_safe(grid, interlocks)
 
   prove every now: Progress {
@@ -363,9 +354,7 @@ proof fn moment_is_clear(grid: Grid, interlocks: [Interlock], now: Progress) {
 
 // If one head stalls on its step, nothing holds the other until it gets to where it may wait.
 proof fn stalled_head_is_clear(grid: Grid, interlocks: [Interlock], side: Side, now: Progress) {
-  require are_safe(grid, interlocks),
-    stand_at_waits(grid, interlocks),
-    runs_straight(own_track(grid, side))
+  require are_safe(grid, interlocks), stand_at_waits(grid, interlocks)
   require is_possible(grid, now), obeys(interlocks, now)
   require now.begun.first == now.done.first + 1, now.begun.second == now.done.second + 1
 
@@ -384,14 +373,10 @@ proof fn stalled_head_is_clear(grid: Grid, interlocks: [Interlock], side: Side, 
     done: now.done.after(action),
     begun: now.begun.after(action),
   })
-
-  run_is_straight(track, steps)
-  runs_join(theirs, unheld(track, steps, steps + 1), track.stops[steps + 1].at, grid.clearance)
 }
 
 proof fn safe_tick_is_legal(grid: Grid, interlocks: [Interlock], from: State, to: State) {
   require are_safe(grid, interlocks), stand_at_waits(grid, interlocks)
-  require runs_straight(grid.first), runs_straight(grid.second)
   require is_on(grid, from), obeys(interlocks, Progress { done: from, begun: from })
   require steps_if_it_may(grid, interlocks, from, to, :first),
     steps_if_it_may(grid, interlocks, from, to, :second)
@@ -405,13 +390,11 @@ proof fn safe_tick_is_legal(grid: Grid, interlocks: [Interlock], from: State, to
   if from.first != to.first and from.second != to.second {
     stalled_head_is_clear(grid, interlocks, :first, now)
     stalled_head_is_clear(grid, interlocks, :second, now)
-    either_order(a, unheld(grid.second, from.second, to.second), grid.clearance)
   }
 }
 
 proof fn safe_run_is_legal(grid: Grid, interlocks: [Interlock], run: [State], tick: Int) {
   require are_safe(grid, interlocks), stand_at_waits(grid, interlocks)
-  require runs_straight(grid.first), runs_straight(grid.second)
   require is_run_on_time(grid, interlocks, run), 0 <= tick < run.size
 
   spec now = Progress { done: run[tick], begun: run[tick] }

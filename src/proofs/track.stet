@@ -46,26 +46,46 @@ pub proof fn no_step_strays(head: Head, track: Track, n: Int) {
   shares_grow(length_of(head, index), count, head.moves[index].step, taken)
 }
 
-// Each step is along an axis. If the head can't wait after it, then it's on the way to its move's
-// end, and stays in that move until it gets there.
-pub proof fn continuous_move_goes_on(head: Head, track: Track, n: Int) {
+// Each step is along an axis, and on the way to its move's end, where the next move begins. A head
+// that can't wait at one stop of a move can't at its later ones.
+pub proof fn stroke_goes_on(head: Head, track: Track, n: Int) {
   require is_track_of(head, track), 0 <= n < track.stops.size - 1
 
-  spec here = track.stops[n].at
+  spec here = track.stops[n]
   spec next = track.stops[n + 1]
-  claim here.x == next.at.x or here.y == next.at.y
-  claim if not next.may_wait {
-    (end, after) = (track.move_ends[next.move], track.stops[n + 2])
-    (here.x == end.x or here.y == end.y)
-      and is_between(here, next.at, end)
-      and if after.may_wait { after.at == end } else { after.move == next.move }
+  claim here.move < track.move_ends.size
+  claim {
+    end = track.move_ends[here.move]
+    (here.at.x == end.x or here.at.y == end.y)
+      and is_between(here.at, next.at, end)
+      and if next.move == here.move { here.may_wait or not next.may_wait } else { next.at == end }
   }
 
   no_step_strays(head, track, n)
-  if next.may_wait { return }
-  spec index = next.move
-  stop_belongs_to(head, track, index, n)
-  no_target_is_missed(head, track, index + 1)
+  no_target_is_missed(head, track, here.move + 1)
+  if n + 1 < steps_before(head, here.move + 1) { stop_belongs_to(head, track, here.move, n + 1) }
+}
+
+proof fn waits_are_outside_strokes(head: Head, track: Track, n: Int) {
+  require is_track_of(head, track), 0 <= n < track.stops.size
+  claim track.stops[n].may_wait == not is_inside_stroke(head, track.stops, n)
+
+  if n == 0 or n == track.stops.size - 1 { return }
+  prove is_stop_of(head, n - 1, track.stops[n - 1]) and is_stop_of(head, n, track.stops[n])
+  stroke_reaches_back(head, track.stops[n - 1].move, track.stops[n].move)
+}
+
+// The stroke that has move `last` began either by the start of move `first`, or after its end.
+proof fn stroke_reaches_back(head: Head, first: Int, last: Int) {
+  require 0 <= first <= last < head.moves.size
+  claim steps_before(head, first + 1) <= steps_before(head, last + 1)
+  claim if are_joined(head, first, last) {
+    steps_before_stroke(head, last) <= steps_before(head, first)
+  } else {
+    steps_before_stroke(head, last) >= steps_before(head, first + 1)
+  }
+
+  if first < last { stroke_reaches_back(head, first, last - 1) }
 }
 
 proof fn stop_belongs_to(head: Head, track: Track, index: Int, n: Int) {
