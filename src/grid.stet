@@ -6,7 +6,7 @@ import ./geometry {
 }
 import ./job { Head, Job, Side }
 import ./lookahead { Lookahead, looks_ahead }
-import ./track { Track, is_track_of, stroke_goes_on }
+import ./track { Track, is_stroke, is_track_of, steps_before, stroke_goes_on, stroke_has_no_waits }
 
 pub type Grid {
   pub readonly clearance: Length,
@@ -305,6 +305,28 @@ pub spec fn is_way_to_finish(grid: Grid, from: State, route: [State]) -> Bool {
     and route[0] == from
     and route[route.size - 1].first == grid.first.stops.size - 1
     and route[route.size - 1].second == grid.second.stops.size - 1
+}
+
+// On any route, a head steps in every tick from the first step of a stroke to its last.
+pub proof fn no_stroke_is_paused(
+  job: Job,
+  grid: Grid,
+  route: [State],
+  side: Side,
+  first: Int,
+  last: Int,
+) {
+  require is_grid_of(job, grid), is_legal_route(grid, route), is_stroke(job.head(side), first, last)
+
+  spec head = job.head(side)
+  claim every tick in 0..route.size - 1 {
+    steps = route[tick].steps(side)
+    if steps_before(head, first) < steps < steps_before(head, last + 1) {
+      route[tick + 1].steps(side) == steps + 1
+    }
+  } by {
+    stroke_has_no_waits(head, grid.track(side), first, last, route[tick].steps(side))
+  }
 }
 
 // Whether a head steps in every tick.

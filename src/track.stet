@@ -69,8 +69,14 @@ spec fn is_inside_stroke(head: Head, stops: [Stop], n: Int) -> Bool {
     and are_joined(head, stops[n - 1].move, stops[n].move)
 }
 
+pub spec fn is_stroke(head: Head, first: Int, last: Int) -> Bool {
+  0 <= first <= last < head.moves.size
+    and head.moves[first].motion == :continuous
+    and are_joined(head, first, last)
+}
+
 // Whether each move after `first` carries on from the one before, as far as `last`.
-pub spec fn are_joined(head: Head, first: Int, last: Int) -> Bool {
+spec fn are_joined(head: Head, first: Int, last: Int) -> Bool {
   every index in first + 1..last + 1 {
     head.moves.get(index) is some(move) and move.motion == :joined
   }

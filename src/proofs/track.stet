@@ -66,6 +66,21 @@ pub proof fn stroke_goes_on(head: Head, track: Track, n: Int) {
   if n + 1 < steps_before(head, here.move + 1) { stop_belongs_to(head, track, here.move, n + 1) }
 }
 
+// The moves from `first` to `last` are a stroke, or the start of one. A head can't wait once it has
+// taken one of their steps, until it has taken them all.
+pub proof fn stroke_has_no_waits(head: Head, track: Track, first: Int, last: Int, n: Int) {
+  require is_track_of(head, track), is_stroke(head, first, last)
+  require steps_before(head, first) < n < steps_before(head, last + 1)
+  claim n < track.stops.size and not track.stops[n].may_wait
+
+  if last > first and n < steps_before(head, last) {
+    stroke_has_no_waits(head, track, first, last - 1, n)
+  } else {
+    stop_belongs_to(head, track, last, n)
+    stroke_reaches_back(head, first, last)
+  }
+}
+
 proof fn waits_are_outside_strokes(head: Head, track: Track, n: Int) {
   require is_track_of(head, track), 0 <= n < track.stops.size
   claim track.stops[n].may_wait == not is_inside_stroke(head, track.stops, n)
