@@ -11,9 +11,12 @@
 part proofs/blocking
 
 import ./chart { fewest_ticks, is_on, no_route_is_quicker, steps_left }
+import ./geometry {
+  Sweep, either_order, is_clear_anywhere, parts_are_clear, steady_heads_are_clear,
+}
 import ./grid {
-  Action, Grid, Route, State, advances_or_waits, clears_later_moves, keeps_clearance, start,
-  tick_ends_clear,
+  is_clear_past_corner, is_clear_until_held, move_at, must_go_on, stretch, Action, Grid, Route,
+  State, advances_or_waits, clears_later_moves, keeps_clearance, start, tick_ends_clear,
 }
 import ./track { Track }
 
@@ -42,6 +45,12 @@ pub fn blocking_moves(grid: Grid) -> List<Conflict> {
   // No pair of moves is blamed unless the heads really do come too close during them.
   claim every conflict in result { is_real(grid, conflict) } by {
     only_real_conflicts_matter(grid, SpecSet.of(result), conflict)
+  }
+
+  // That's so of those very moves, and not just of a stroke that one of them is part of.
+  claim every conflict in result { can_meet(grid, conflict) } by {
+    only_real_conflicts_matter(grid, SpecSet.of(result), conflict)
+    real_conflicts_meet(grid, conflict)
   }
 
   proof empty_table_lets_heads_through(grid)
@@ -249,7 +258,7 @@ spec fn is_in(grid: Grid, moves: Conflict, state: State) -> Bool {
 }
 
 // Whether the clearance matters in a tick that begins at this state.
-spec fn is_obstacle(grid: Grid, obstacles: Obstacles, state: State) -> Bool {
+pub spec fn is_obstacle(grid: Grid, obstacles: Obstacles, state: State) -> Bool {
   :only(conflicts) = obstacles else return true
   is_on(grid, state) and conflicts.has(Conflict {
     first_move: grid.first.stops[state.first].move,
@@ -257,7 +266,7 @@ spec fn is_obstacle(grid: Grid, obstacles: Obstacles, state: State) -> Bool {
   })
 }
 
-spec fn is_open_tick(grid: Grid, obstacles: Obstacles, from: State, to: State) -> Bool {
+pub spec fn is_open_tick(grid: Grid, obstacles: Obstacles, from: State, to: State) -> Bool {
   advances_or_waits(grid.first, from.first, to.first)
     and advances_or_waits(grid.second, from.second, to.second)
     and (keeps_clearance(grid, from, to)
@@ -272,7 +281,7 @@ spec fn leads_to(grid: Grid, obstacles: Obstacles, route: [State], end: State) -
     and every tick in 1..route.size { is_open_tick(grid, obstacles, route[tick - 1], route[tick]) }
 }
 
-spec fn can_reach(grid: Grid, obstacles: Obstacles, state: State) -> Bool {
+pub spec fn can_reach(grid: Grid, obstacles: Obstacles, state: State) -> Bool {
   opaque
   any route: Route { leads_to(grid, obstacles, route.states, state) }
 }
@@ -292,4 +301,24 @@ pub spec fn is_real(grid: Grid, conflict: Conflict) -> Bool {
         and not keeps_clearance(grid, from, to)
     }
   }
+}
+
+// Whether some place on one of the moves is too close to some place on the other.
+pub spec fn can_meet(grid: Grid, conflict: Conflict) -> Bool {
+  any state: State {
+    is_in(grid, conflict, state) and not are_steps_clear(grid, state)
+  }
+}
+
+spec fn are_steps_clear(grid: Grid, state: State) -> Bool {
+  is_clear_anywhere(
+    next_step(grid.first, state.first),
+    next_step(grid.second, state.second),
+    grid.clearance,
+  )
+}
+
+// A head that has finished stays where it is.
+spec fn next_step(track: Track, steps: Int) -> Sweep {
+  stretch(track, steps, min(steps + 1, track.stops.size - 1))
 }

@@ -4,7 +4,8 @@
 // from the other's.
 part proofs/interlocks
 
-import ./chart { Chart, is_on }
+import ./blocking { Obstacles, can_finish, can_reach, is_obstacle, one_more_tick, start_is_reached }
+import ./chart { Chart, is_on, steps_left }
 import ./geometry {
   Sweep, either_order, is_clear_anywhere, parts_are_clear, stay_clear_at_any_speed,
   steady_heads_are_clear,
@@ -208,6 +209,36 @@ pub proof fn no_safe_run_is_quicker(chart: Chart, interlocks: List<Interlock>, r
   } by {
     safe_run_is_legal(chart.grid, interlocks, run, tick)
   }
+}
+
+// Whether the interlocks bring both heads to their ends, and keep them clear in just these pairs of
+// moves.
+spec fn get_past(grid: Grid, interlocks: [Interlock], obstacles: Obstacles) -> Bool {
+  stand_at_waits(grid, interlocks)
+    and (every now: Progress {
+      if is_possible(grid, now)
+          and obeys(interlocks, now)
+          and is_obstacle(grid, obstacles, now.done) {
+        is_clear_when(grid, now)
+      }
+    })
+    and every state: State {
+      if is_on(grid, state) and obeys(interlocks, Progress { done: state, begun: state }) {
+        not is_stuck(grid, interlocks, state)
+      }
+    }
+}
+
+// The blocking moves are enough: no interlocks get past them, even if the heads can pass through
+// each other everywhere else, and on the later moves of a stroke too.
+pub proof fn no_interlocks_get_past(grid: Grid, interlocks: [Interlock], obstacles: Obstacles) {
+  require not can_finish(grid, obstacles)
+  claim not get_past(grid, interlocks, obstacles)
+
+  if not get_past(grid, interlocks, obstacles) { return }
+  turn_is_open(grid, interlocks, obstacles, start, start)
+  start_is_reached(grid, obstacles)
+  heads_take_turns(grid, interlocks, obstacles, start)
 }
 
 spec fn is_schedule(grid: Grid, route: [State]) -> Bool {

@@ -203,14 +203,14 @@ proof fn route_reaches(grid: Grid, obstacles: Obstacles, route: Route, state: St
   claim can_reach(grid, obstacles, state)
 }
 
-proof fn start_is_reached(grid: Grid, obstacles: Obstacles) {
+pub proof fn start_is_reached(grid: Grid, obstacles: Obstacles) {
   require keeps_clearance(grid, start, start) or not is_obstacle(grid, obstacles, start)
   claim can_reach(grid, obstacles, start)
 
   route_reaches(grid, obstacles, Route { states: [start] }, start)
 }
 
-proof fn one_more_tick(grid: Grid, obstacles: Obstacles, from: State, to: State) {
+pub proof fn one_more_tick(grid: Grid, obstacles: Obstacles, from: State, to: State) {
   require can_reach(grid, obstacles, from), is_open_tick(grid, obstacles, from, to)
   claim can_reach(grid, obstacles, to)
 
@@ -392,5 +392,85 @@ proof fn only_real_conflicts_matter(grid: Grid, conflicts: SpecSet<Conflict>, co
     }
   } by {
     route_reaches(grid, :only(conflicts), route, goal_of(grid))
+  }
+}
+
+proof fn clear_moves_make_a_clear_run(track: Track, steps: Int, other: Sweep, clearance: Int) {
+  require 0 <= steps < track.stops.size - 1, is_clear_past_corner(track, steps, other, clearance)
+  require every later in steps..track.stops.size - 1 {
+    move_at(track, later) != move_at(track, steps)
+      or is_clear_anywhere(stretch(track, later, later + 1), other, clearance)
+  }
+
+  claim is_clear_until_held(track, steps, other, clearance)
+  decreases track.stops.size - steps
+
+  if must_go_on(track, steps + 1) and move_at(track, steps + 1) == move_at(track, steps) {
+    clear_moves_make_a_clear_run(track, steps + 1, other, clearance)
+  }
+}
+
+proof fn steps_are_clear(grid: Grid, conflict: Conflict, state: State) {
+  require not can_meet(grid, conflict)
+
+  spec a = next_step(grid.first, state.first)
+  spec b = next_step(grid.second, state.second)
+  claim if is_in(grid, conflict, state) {
+    is_clear_anywhere(a, b, grid.clearance) and is_clear_anywhere(b, a, grid.clearance)
+  }
+
+  either_order(a, b, grid.clearance)
+}
+
+proof fn tick_is_clear(grid: Grid, conflict: Conflict, from: State, to: State) {
+  require not can_meet(grid, conflict), is_in(grid, conflict, from)
+  require to == from or is_open_tick(grid, :only(SpecSet()), from, to)
+  claim keeps_clearance(grid, from, to)
+
+  if keeps_clearance(grid, from, to) { return }
+  spec a = stretch(grid.first, from.first, to.first)
+  spec b = stretch(grid.second, from.second, to.second)
+  steps_are_clear(grid, conflict, from)
+  parts_are_clear(
+    next_step(grid.first, from.first),
+    next_step(grid.second, from.second),
+    a,
+    b,
+    grid.clearance,
+  )
+  steady_heads_are_clear(a, b, grid.clearance)
+  if grid.timing == :clock or from.first == to.first or from.second == to.second { return }
+  prove every later in from.first..grid.first.stops.size - 1 {
+    move_at(grid.first, later) != move_at(grid.first, from.first)
+      or is_clear_anywhere(stretch(grid.first, later, later + 1), b, grid.clearance)
+  } by {
+    steps_are_clear(grid, conflict, State { ..from, first: later })
+  }
+
+  prove every later in from.second..grid.second.stops.size - 1 {
+    move_at(grid.second, later) != move_at(grid.second, from.second)
+      or is_clear_anywhere(stretch(grid.second, later, later + 1), a, grid.clearance)
+  } by {
+    steps_are_clear(grid, conflict, State { ..from, second: later })
+  }
+
+  clear_moves_make_a_clear_run(grid.first, from.first, b, grid.clearance)
+  clear_moves_make_a_clear_run(grid.second, from.second, a, grid.clearance)
+}
+
+proof fn real_conflicts_meet(grid: Grid, conflict: Conflict) {
+  require is_real(grid, conflict)
+  claim can_meet(grid, conflict)
+
+  if can_meet(grid, conflict) { return }
+  prove every from: State {
+    every to: State {
+      if is_in(grid, conflict, from)
+          and (to == from or is_open_tick(grid, :only(SpecSet()), from, to)) {
+        keeps_clearance(grid, from, to)
+      }
+    }
+  } by {
+    tick_is_clear(grid, conflict, from, to)
   }
 }

@@ -411,3 +411,43 @@ proof fn safe_run_is_legal(grid: Grid, interlocks: [Interlock], run: [State], ti
     tick_ends_clear(grid, run[tick - 1], run[tick])
   }
 }
+
+proof fn turn_is_open(
+  grid: Grid,
+  interlocks: [Interlock],
+  obstacles: Obstacles,
+  from: State,
+  to: State,
+) {
+  spec now = Progress { done: from, begun: to }
+
+  require get_past(grid, interlocks, obstacles), is_possible(grid, now), obeys(interlocks, now)
+  require from.first == to.first or from.second == to.second
+
+  claim keeps_clearance(grid, from, to) or not is_obstacle(grid, obstacles, from)
+
+  steady_heads_are_clear(
+    stretch(grid.first, from.first, to.first),
+    stretch(grid.second, from.second, to.second),
+    grid.clearance,
+  )
+}
+
+// Heads may run at any speeds, so one may stand still while the other runs to where it can be held.
+proof fn heads_take_turns(grid: Grid, interlocks: [Interlock], obstacles: Obstacles, state: State) {
+  require get_past(grid, interlocks, obstacles),
+    is_on(grid, state),
+    can_reach(grid, obstacles, state)
+  require obeys(interlocks, Progress { done: state, begun: state })
+  require may_wait(grid.first, state.first) or may_wait(grid.second, state.second)
+  claim can_finish(grid, obstacles)
+  decreases steps_left(grid, state)
+
+  if steps_left(grid, state) == 0 { return }
+  spec is_firsts_turn =
+    may_wait(grid.second, state.second) and may_go(grid, interlocks, state, :first)
+  spec next = state.after(if is_firsts_turn { :first_only } else { :second_only })
+  turn_is_open(grid, interlocks, obstacles, state, next)
+  one_more_tick(grid, obstacles, state, next)
+  heads_take_turns(grid, interlocks, obstacles, next)
+}
