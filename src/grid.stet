@@ -2,7 +2,7 @@
 // rules for getting from one state to the next.
 import ./geometry {
   Length, Point, Sweep, is_always_clear, is_clear_anywhere, lies_on, parts_are_clear, runs_join,
-  either_order, stay_clear, stay_clear_at_any_speed, steady_heads_are_clear, sweep_ends_clear,
+  stay_clear, stay_clear_at_any_speed, steady_heads_are_clear, sweep_ends_clear,
 }
 import ./job { Head, Job, Side }
 import ./lookahead { Lookahead, looks_ahead }
@@ -43,8 +43,10 @@ pub fn Grid.new(job: Job, timing: Timing = :clock) -> Grid {
   claim is_grid_of(job, result) and result.timing == timing
 
   (clearance, first, second) = (job.clearance, Track.new(job.first), Track.new(job.second))
+
+  // Looking ahead takes each move as one straight run.
   proof track_runs_straight(job.first, first)
-  proof track_runs_straight(job.second, second)
+  proof track_runs_straight(job.second, second)  // The same goes for this head.
   (first_ahead, second_ahead) = match timing {
     :clock => (Lookahead.unused(), Lookahead.unused())
     :interlocks =>
@@ -145,7 +147,6 @@ fn Grid.stays_clear_without_a_clock(self, from: State, to: State) -> Bool {
     return stay_clear_at_any_speed(a, b, @clearance)
   }
 
-  proof either_order(a, b, @clearance)
   proof run_splits_at_corner(@first, from.first, b, @clearance)
   proof run_splits_at_corner(@second, from.second, a, @clearance)
 
@@ -168,6 +169,8 @@ pub fn Grid.is_clear_past_corners(self, state: State, action: Action) -> Bool {
         stretch(@second, state.second, state.second + 1),
         @clearance,
       )
+
+      // The same goes for the second head's run.
       run_splits_at_corner(
         @second,
         state.second,
@@ -361,11 +364,6 @@ pub spec fn is_straight_from(track: Track, steps: Int) -> Bool {
     }
 }
 
-pub proof fn run_is_straight(track: Track, steps: Int) {
-  require runs_straight(track), 0 <= steps < track.stops.size - 1
-  claim is_straight_from(track, steps)
-}
-
 pub proof fn track_runs_straight(head: Head, track: Track) {
   require is_track_of(head, track)
   claim runs_straight(track)
@@ -384,7 +382,6 @@ pub proof fn run_splits_at_corner(track: Track, steps: Int, other: Sweep, cleara
       and is_clear_past_corner(track, steps, other, clearance))
   decreases track.stops.size - steps
 
-  run_is_straight(track, steps)
   if not must_go_on(track, steps + 1) or move_at(track, steps + 1) != move_at(track, steps) {
     return
   }

@@ -3,8 +3,8 @@
 // That's worked out once, from the end backward, or the time would go by the strokes' moves too.
 import ./geometry { Length, stay_clear_at_any_speed }
 import ./grid {
-  is_clear_past_corner, is_clear_until_held, move_at, must_go_on, run_is_straight,
-  run_splits_at_corner, runs_straight, stretch, sweep,
+  is_clear_past_corner, is_clear_until_held, move_at, must_go_on, run_splits_at_corner,
+  runs_straight, stretch, sweep,
 }
 import ./track { Track }
 
@@ -24,7 +24,6 @@ pub fn Lookahead.new(track: Track, other: Track, clearance: Length) -> Lookahead
     invariant is_right_from(ahead, track, other, clearance, max(steps - 1, 0))
     invariant is_blank_up_to(ahead, track, steps - 1)
 
-    proof run_is_straight(track, steps)
     (before, stop) = (track.stops[steps - 1], track.stops[steps])
     if stop.may_wait or stop.move == before.move { continue }
     ahead.is_clear_after[before.move] = ahead.clear_steps(track, steps, other, clearance)

@@ -430,7 +430,6 @@ proof fn tick_is_clear(grid: Grid, conflict: Conflict, from: State, to: State) {
   if keeps_clearance(grid, from, to) { return }
   spec a = stretch(grid.first, from.first, to.first)
   spec b = stretch(grid.second, from.second, to.second)
-  steps_are_clear(grid, conflict, from)
   parts_are_clear(
     next_step(grid.first, from.first),
     next_step(grid.second, from.second),
@@ -455,6 +454,8 @@ proof fn tick_is_clear(grid: Grid, conflict: Conflict, from: State, to: State) {
   }
 
   clear_moves_make_a_clear_run(grid.first, from.first, b, grid.clearance)
+
+  // The same goes for the second head's run.
   clear_moves_make_a_clear_run(grid.second, from.second, a, grid.clearance)
 }
 

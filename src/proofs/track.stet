@@ -63,7 +63,6 @@ pub proof fn stroke_goes_on(head: Head, track: Track, n: Int) {
 
   no_step_strays(head, track, n)
   no_target_is_missed(head, track, here.move + 1)
-  if n + 1 < steps_before(head, here.move + 1) { stop_belongs_to(head, track, here.move, n + 1) }
 }
 
 // The moves from `first` to `last` are a stroke, or the start of one. A head can't wait once it has
@@ -86,7 +85,6 @@ proof fn waits_are_outside_strokes(head: Head, track: Track, n: Int) {
   claim track.stops[n].may_wait == not is_inside_stroke(head, track.stops, n)
 
   if n == 0 or n == track.stops.size - 1 { return }
-  prove is_stop_of(head, n - 1, track.stops[n - 1]) and is_stop_of(head, n, track.stops[n])
   stroke_reaches_back(head, track.stops[n - 1].move, track.stops[n].move)
 }
 
