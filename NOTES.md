@@ -1,7 +1,9 @@
 # Notes
 
 ## Open questions about the spec
-None.
+- Should a stroke carry on over a move that takes no steps and isn't itself marked `joined`? "A move that
+  takes no steps doesn't break a stroke" could mean so. For now it's taken to be about the stroke's own
+  moves, as the first of the other rules below says.
 
 ## Rules that must always hold
 1. The heads never come closer than the clearance, at a stop or at any instant of a move.

@@ -137,7 +137,8 @@ an answer.
   targets in order. Every step stays on its move's line, goes toward the target, and is no longer than
   `step`. A move has the fewest steps that can cover it, and they're equal to within 0.001 mm.
 - The heads keep the clearance at every instant of the schedule, between steps too.
-- Each head takes every one of its steps in order, and never waits partway through a continuous move.
+- Each head takes every one of its steps in order, and never waits between the first step of a stroke and
+  its last. It's free to wait anywhere else.
 - No schedule on the step grid is quicker, and none is found only if none exists. The exit code is 0 only
   with a schedule, and 1 only with none.
 - If there's no schedule, the list of blocking moves is never empty, and the search for it ends. The heads
@@ -154,15 +155,18 @@ All of that is about heads that keep to one clock, and move at a steady speed wi
 proved too:
 - Heads that obey the interlocks keep the clearance, wherever each is on its step. Until both have finished,
   one of them is always free to go on. So they're safe and both finish, whatever their speeds.
-- No interlock holds a head partway through a continuous move.
+- No interlock holds a head partway through a stroke.
 - Heads that step in every tick, unless an interlock holds them, follow the schedule exactly.
 - No other interlocks could make a quicker schedule safe, or any schedule if none is found.
+- If none is found, no interlocks could keep the heads apart even in just the pairs that are listed. The
+  heads can come too close in those very moves, and not just later in a stroke that they're part of.
 
 It isn't proved that a run gives an answer: it could run out of memory, and an index or a count that went
 out of range would be caught at run time, and stop it with a panic.
 
 ## What's only tested
-- Reading the job. Random jobs are written out and read back.
+- Reading the job, and refusing a joined move that follows no stroke. Random jobs are written out and read
+  back.
 - The words of the report. Tests run the heads from the printed tables alone, and check each of their cells,
   and the name of each blocking move.
 - Drawing the chart, in the terminal and as a picture. Tests read both back by their labels and their marks.
@@ -173,6 +177,7 @@ out of range would be caught at run time, and stop it with a panic.
   lost output.
 - That a job which isn't refused stays within `--max-memory`. Tests grow jobs of several shapes under a cap.
 
-The search is also compared with a slow, separate model on thousands of random jobs. test/run.sh runs the
-built program on large grids, test/many_moves.sh times it on paths of very many moves, test/interlocks.sh
-times it on long continuous moves, and slow/largest.sh runs it on grids near the default memory limit.
+The search is also compared with a slow, separate model on thousands of random jobs, with joined moves and
+without. test/run.sh runs the built program on large grids, test/many_moves.sh times it on paths of very
+many moves, test/interlocks.sh times it on long continuous moves, test/strokes.sh times it on strokes with
+very many corners, and slow/largest.sh runs it on grids near the default memory limit.
