@@ -130,36 +130,39 @@ take about 6 seconds and 800 MB. A job that may need more than 4,000 MB is refus
 limit also counts the longest table that the job could need.
 
 ## What's proved
-The proofs begin with the job as it was read, and end with the schedule, the waits, the interlocks, the
-blocking moves and the chart, before those are put into words or drawn. They hold on every run that gives
-an answer.
-- The grid is the job's, with its sizes and its clearance. Each head goes from its start to each of its
-  targets in order. Every step stays on its move's line, goes toward the target, and is no longer than
-  `step`. A move has the fewest steps that can cover it, and they're equal to within 0.001 mm.
-- The heads keep the clearance at every instant of the schedule, between steps too.
-- Each head takes every one of its steps in order, and never waits between the first step of a stroke and
-  its last. It's free to wait anywhere else.
-- No schedule on the step grid is quicker, and none is found only if none exists. The exit code is 0 only
-  with a schedule, and 1 only with none.
-- If there's no schedule, the list of blocking moves is never empty, and the search for it ends. The heads
-  can come too close in each pair that it lists. Those pairs block the job even if the heads could pass
-  through each other everywhere else, and with any one pair left out, the rest wouldn't.
+These hold on every run that gives an answer. The proofs begin with the job as it was read, and end before
+the answer is put into words or drawn. They know only the two heads' rectangles, and nothing of the beams
+that carry them or of anything else on the table.
+
+For heads that keep to one clock, and move at a steady speed within a step:
+- The heads keep the job's clearance at every instant of the schedule, between steps too.
+- Each head goes from its start to each of its targets in order, and never skips a step, goes back or
+  leaves its move's line. A move is cut into the fewest steps that `step` allows, and they're equal to
+  within 0.001 mm.
+- No head waits between the first step of a stroke and its last. It's free to wait anywhere else. Every
+  `continuous` move begins a new stroke, even one that takes no steps. A stroke's speed may still change,
+  since even a tiny move takes a whole tick.
+- No schedule with those steps is quicker, and you're told that there's none only if that's so. The exit
+  code is 0 only with a schedule, and 1 only with none.
+- A head that waits just where and as long as the list says follows the schedule exactly. No wait is listed
+  twice, or in pieces.
+- If there's no schedule, at least one pair of blocking moves is listed, and the heads can come too close
+  in each pair. Those pairs block the job even if the heads could pass through each other everywhere else,
+  and with any one left out, the rest wouldn't. The job may have other blockages that aren't listed.
 - The chart calls a state safe exactly when both heads can finish from it, and too close exactly when they
   are. Any other state is a deadlock exactly when neither head can be brought to its end with the other
   somewhere that it may stop.
-- A head that knows only the list of waits is where the schedule has it at every tick. No wait is listed
-  twice, or in pieces.
 
-All of that is about heads that keep to one clock, and move at a steady speed within a step. With
-`--interlocks`, it's about the schedules that keep the stricter rule for stepping together, and these are
-proved too:
-- Heads that obey the interlocks keep the clearance, wherever each is on its step. Until both have finished,
-  one of them is always free to go on. So they're safe and both finish, whatever their speeds.
+With `--interlocks`, all of that goes by the stricter rule for stepping together, under
+[Interlocks](#interlocks). These are proved too:
+- Heads that obey the interlocks keep the clearance and both finish, whatever their speeds. They're never
+  both held.
 - No interlock holds a head partway through a stroke.
 - Heads that step in every tick, unless an interlock holds them, follow the schedule exactly.
 - No other interlocks could make a quicker schedule safe, or any schedule if none is found.
-- If none is found, no interlocks could keep the heads apart even in just the pairs that are listed. The
-  heads can come too close in those very moves, and not just later in a stroke that they're part of.
+- If there's no schedule, no interlocks could get the heads safely past even just the listed pairs, though
+  it may not take every pair to rule that out. The heads can come too close in those very moves, and not
+  just later in a stroke that they're part of.
 
 It isn't proved that a run gives an answer: it could run out of memory, and an index or a count that went
 out of range would be caught at run time, and stop it with a panic.
