@@ -53,3 +53,55 @@ change this job, in which the gluer rightly waits one tick before its stroke.
    settled that a job needs no end line before there were joined moves.
 7. **A long label can overrun `--max-memory`.** A blocked job of 60,000 moves, against one move with a
    label of 1,000 characters, took 179 MB under `--max-memory 117`. With 30 characters it took 64 MB.
+
+## 2027-01-09, at 383d98e: one bug
+
+### Bug: a blocked job of many laps takes three times its `--max-memory`
+Two heads go round one square N times, and then the gluer parks in its middle, too close to the router.
+
+    laps() { seq "$1" | sed 's/.*/move x to 100\nmove y to 100\nmove x to 0\nmove y to 0/'; }
+    job() {
+      printf 'clearance 10\nstep 100\n'
+      printf 'head router size 50 50 start -100 0\nmove x to 0\n'; laps "$1"
+      printf 'head gluer size 50 50 start 0 -100\nmove y to 0\n'; laps "$1"
+      printf 'move x to 50\nmove y to 50\n'
+    }
+    job 500 | /usr/bin/time -f '%M KiB' tmp/main - --max-memory 51 | wc
+
+**The right answer** is to stay within the limit, or to refuse the job with exit code 2. README.md says
+that a job that may need more is refused, and that one which isn't refused stays within `--max-memory`.
+NOTES.md excepts only a huge job file, or very long names and labels. This job is 4,000 short lines, with
+no labels, so it isn't item 7 above.
+
+**The program** accepts each of these, overruns the limit, and exits with 1.
+
+| N | `--max-memory` | Peak memory | Blocking pairs | Report |
+|-|-|-|-|-|
+| 500 | 51 | 154 MB | 1,005,005 | 65 MB |
+| 1,000 | 198 | 613 MB | 4,010,005 | 265 MB |
+| 3,000 | 4,000, the default (its estimate is 1,745) | 5,626 MB | 36,030,005 | 2,450 MB |
+
+It's the same with `--interlocks`. With `continuous "outline"` on every move, N = 500 takes 246 MB. Under
+`ulimit -d 400000`, which is twice the limit, N = 1,000 with `--max-memory 200` stops with "The program
+ran out of memory", and prints no report.
+
+### What else was tried
+- The ticket's rule 2, against a build from before strokes (2cf8dfc). On 5,000 random jobs with no joined
+  move, with and without `--interlocks`, the reports and pictures were the same to the byte. Two grids of
+  36 million states were as quick, and took as much memory.
+- 5,000 random jobs with strokes and repeated laps, each also mirrored, turned and moved 90 m away, and
+  with its heads swapped. The exit codes, ticks and numbers of waits agreed, and interlocks were never quicker.
+- Ten more large shapes under their own memory estimates, in both orders and with both timings: thin grids,
+  a close follower, and hundreds of thousands of empty, one-step or joined moves. All stayed within them.
+- A job or a picture through a named pipe, `--svg` onto a dangling link, a looping link and a file that
+  can't grow, eight runs saving one picture at once, and a picture, a folder or a closed input as the job.
+  Each worked or was refused, and a failed save left the old file whole.
+- The picture still hasn't been looked at, since there was nothing to draw it with.
+
+### For the owner to decide
+8. **The blocking moves can bury the one that's at fault.** `job 10` above has 84 moves, and lists 505
+   pairs. Only the gluer's last two moves are wrong: with its last line changed to `move y to -100`, both
+   heads finish. Yet 462 of the pairs don't name those moves, and the list begins with move 1 against
+   move 1. The heads do meet in every pair, and none could be left out, so the rules allow it. But the list
+   grows with the square of the laps, and points the operator at moves that need no change. Should a
+   shorter set be preferred?
