@@ -141,6 +141,8 @@ test "no head waits within a stroke, and the report says which moves are joined"
     ("plain", "", 0),
     ("two", "", 0),
     ("empty", "", 0),
+    ("again", "", 0),
+    ("spare", "", 0),
     ("stuck", "", 1),
     ("locks", " --interlocks", 0),
   )
@@ -155,6 +157,21 @@ test "a joined move that has no stroke to carry on is refused" with scenarios {
   with_tool(() => {
     expect run_command("-", input: case_file(each("loose.job", "first.job")))
       == refusal("line 6: a joined move has to follow a continuous or joined move")
+  })
+}
+
+test "a step just above the second head is refused, and one just below it counts" with scenarios {
+  (gluer, router) =
+    ("head gluer size 100 100 start 0 0\n", "head router size 100 100 start 900 300\n")
+  above = "clearance 50\nstep 100\n{gluer}move x to 400 continuous\nmove y to 400 joined\n"
+  advice = "the first head has no move after this step: a head's own step goes below its head line"
+  with_tool(() => {
+    expect run_command("-", input: "{above}step 50\n{router}move x to 100\n")
+      == refusal("line 6: {advice}")
+    idle = "clearance 50\nstep 100\n{gluer}step 25\nstep 100\n\n# The router works alone.\n"
+    expect run_command("-", input: "{idle}{router}move x to 100\n") == refusal("line 5: {advice}")
+    expect run_command("-", input: "{above}{router}step 50\nmove x to 100\n")
+      == CommandResult { exit_code: 0, stdout: case_file("below.out") }
   })
 }
 
