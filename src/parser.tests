@@ -64,6 +64,47 @@ fn complaint(text: Str) -> Text {
 const head_a = "head a size 1 1 start 0 0\n"
 const head_b = "head b size 1 1 start 9 9\n"
 
+// Every way to write up to `count` lines under a head.
+fn lines_under_a_head(count: Int) -> List<List<Text>> {
+  if count == 0 { return [[]] }
+  var ways: List<List<Text>> = [[]]
+  for line in ["# a note", "step 1", "step 2", "move x to 0"] {
+    for rest in lines_under_a_head(count - 1) { ways.push([line] + rest) }
+  }
+
+  ways
+}
+
+// Each move's step in millimeters, which is 1 unless one of the head's own lines above says
+// otherwise.
+fn steps_meant(lines: [Text]) -> List<Int> {
+  var steps = List<Int>()
+  for at, line in lines {
+    if not line.starts_with("move") { continue }
+    nearest = lines[..at].last_where(above => above.starts_with("step"))
+    steps.push(if nearest == "step 2" { 2 } else { 1 })
+  }
+
+  steps
+}
+
+test "however step lines are placed, a job is read as meant, or refused for one between the heads" {
+  for first in lines_under_a_head(4) {
+    for second in lines_under_a_head(2) {
+      text = "clearance 1\nstep 3\nstep 1\n{head_a}{first.join("\n")}\n{head_b}{second.join("\n")}"
+      if first.find_last_where(line => not line.starts_with("#")) is some(last)
+          and first[last].starts_with("step") {
+        expect complaint(text).starts_with("{5 + last}: the first head has no move after this step")
+        continue
+      }
+
+      job = parse_job(text)
+      expect job.first.moves.map(move => move.step / 1000) == steps_meant(first)
+      expect job.second.moves.map(move => move.step / 1000) == steps_meant(second)
+    }
+  }
+}
+
 test "a move that's nearly right is refused, and not guessed at" {
   line = each("move x to 5 continous", "move z to 5", "move x 5", "move x to 5 y to 6", "move")
   expect complaint("step 1\n{head_a}{line}")
