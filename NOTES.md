@@ -29,6 +29,8 @@ With `--interlocks`, rules 4 to 6 count only the schedules that interlocks could
   beams.
 - A move's word counts even if the move takes no steps. So such a move still begins a new stroke if it's
   marked continuous, and a joined move still can't follow it if it has neither word.
+- A `step` that the first head doesn't use is refused when the second `head` line has been read, by the
+  number of the last such line. A job with only one head is told that it needs two.
 - "Quickest" means the tick at which the later head finishes. Ties go to the fewest waits, and then to
   moving both heads, then the first, then the second, at the earliest tick where they differ.
 - With `--interlocks`, both heads step in one tick only if each one's whole step is clear of the other's

@@ -55,6 +55,9 @@ Numbers are millimeters, with up to three decimal places, and at most 100 m. Siz
 clearance have to be above zero. A `#` starts a comment. Lines end with LF or CR LF, and any other kind
 of line break is refused, even in a comment.
 
+A head's own `step` goes below its `head` line. One that's under the first head, with no move of that head
+after it, is refused, since it looks as if it were the second's. Any other unused `step` is allowed.
+
 A job has no end line, so a file that's cut short may be read as a shorter job, with no warning. Check
 that the whole file has arrived before you trust its schedule.
 
@@ -168,8 +171,8 @@ It isn't proved that a run gives an answer: it could run out of memory, and an i
 out of range would be caught at run time, and stop it with a panic.
 
 ## What's only tested
-- Reading the job, and refusing a joined move that follows no stroke. Random jobs are written out and read
-  back.
+- Reading the job, and refusing a joined move that follows no stroke or a `step` between the heads. Random
+  jobs are written out and read back.
 - The words of the report. Tests run the heads from the printed tables alone, and check each of their cells,
   and the name of each blocking move.
 - Drawing the chart, in the terminal and as a picture. Tests read both back by their labels and their marks.

@@ -16,6 +16,7 @@ type Draft {
   shared_step: Length? = none,  // from above the first head
   step: Length? = none,         // for the current head's next move
   heads: List<Head> = [],
+  unused_step_line: Int? = none,  // the first head's last step, until a move of that head follows
 }
 
 pub fn parse_job(text: Str) -> Job {
@@ -23,6 +24,15 @@ pub fn parse_job(text: Str) -> Job {
   for index, line in text.trim_prefix("\u{feff}").lines() {
     draft.add(split_line(line), index + 1) catch e {
       fail InvalidJob { line_number: index + 1, message: e.message }
+    }
+
+    // Such a step looks like the second head's, which would then be scheduled at the wrong speed.
+    if draft.heads.size == 2 and draft.unused_step_line is some(line_number) {
+      advice = "a head's own step goes below its head line"
+      fail InvalidJob {
+        line_number,
+        message: "the first head has no move after this step: {advice}",
+      }
     }
   }
 
@@ -68,7 +78,7 @@ fn Draft.add(edit self, line: Line, line_number: Int) {
   arguments = line.words[1..]
   match keyword {
     "clearance" => @set_clearance(arguments)
-    "step" => @set_step(arguments)
+    "step" => @set_step(arguments, line_number)
     "head" => @add_head(arguments)
     "move" => @add_move(arguments, line.label else "", line_number)
     else => fail InvalidLine { message: "expected clearance, step, head or move, not {keyword}" }
@@ -81,10 +91,11 @@ fn Draft.set_clearance(edit self, arguments: [Str]) {
   @clearance = parse_length(length, "the clearance")
 }
 
-fn Draft.set_step(edit self, arguments: [Str]) {
+fn Draft.set_step(edit self, arguments: [Str], line_number: Int) {
   [length] = arguments else fail expected("step LENGTH")
   @step = parse_length(length, "the step")
   if @heads.is_empty() { @shared_step = @step }
+  if @heads.size == 1 { @unused_step_line = line_number }
 }
 
 fn Draft.add_head(edit self, arguments: [Str]) {
@@ -128,6 +139,7 @@ fn Draft.add_move(edit self, arguments: [Str], label: Str, line_number: Int) {
   }
 
   head.moves.push(Move { axis, target, step, motion, label, line_number })
+  @unused_step_line = none
 }
 
 fn expected(usage: Str) -> InvalidLine { InvalidLine { message: "expected {usage}" } }

@@ -151,7 +151,8 @@ test "lines that are missing, repeated or out of place" {
   expect complaint(head_a + head_a) == "2: the heads need different names"
   expect complaint(head_a + head_b + head_a) == "3: the job already has two heads"
   expect complaint("move x to 1") == "1: a move needs a head line above it"
-  expect complaint("{head_a}step 1\n{head_b}move x to 1") == "4: a move needs a step line above it"
+  expect complaint("{head_a}step 1\nmove x to 1\n{head_b}move x to 1")
+    == "5: a move needs a step line above it"
   expect complaint("jog x") == "1: expected clearance, step, head or move, not jog"
 }
 
