@@ -251,6 +251,20 @@ test "--svg doesn't replace a job that comes by standard input" with scenarios {
   })
 }
 
+test "--svg doesn't replace another job, or one that was edited on its way in" with scenarios {
+  with_tool(() => {
+    write_file("b.job", samples.head_on)
+    edited = samples.crossing.replace("clearance 10", "clearance 5")
+    expect run_command(each("--svg crossing.job b.job", "- --svg crossing.job"), input: edited)
+      == not_a_picture("crossing.job")
+    expect read_file("crossing.job") == samples.crossing
+  })
+}
+
+fn not_a_picture(name: Str) -> CommandResult {
+  refusal("--svg won't replace {name}, which holds something other than a picture")
+}
+
 test "however a job arrives, --svg leaves its file alone, and replaces any other" with scenarios {
   job = each(samples.crossing, samples.head_on, "\u{feff}{samples.one_lane}\r\n")
   source = each("a.job", "./a.job", "jobs/../a.job", "-")
