@@ -21,6 +21,7 @@
 10. Heads that obey the interlocks and keep time follow the printed schedule, and no schedule that
     interlocks could make safe is quicker.
 11. A job with no joined move gets the answer that it got before there were any, and as quickly.
+12. `--svg` never destroys anything but an earlier picture.
 
 With `--interlocks`, rules 4 to 6 count only the schedules that interlocks could make safe.
 
@@ -51,8 +52,12 @@ With `--interlocks`, rules 4 to 6 count only the schedules that interlocks could
 - In that list, a head that stands between two moves is named by the move that it's about to make.
 - Where the terminal's chart is shrunk, a cell shows `.` only if all of its states are safe. The
   schedule is drawn over whatever else is in its cells.
-- `--svg` replaces an existing file, unless that holds the very job that was read, whether by name or
-  from standard input. The picture is saved even if there's no schedule.
+- `--svg` looks at its file once the job has been read, and again once the picture has been drawn. What
+  another program writes while the picture is then synced and put in its place is lost.
+- A file that the report has been added to is no longer just a picture, so `--svg old.svg >> old.svg`
+  exits with 3. A link to a standard stream's file counts as that stream.
+- `--svg` onto a folder isn't refused at the start: the report is printed, and the exit code is 3.
+- The picture is saved even if there's no schedule.
 - `--max-memory` goes by an estimate from the numbers of states, steps and moves. The job is read
   first, so a huge job file, or very long names and labels, can take more. With `--interlocks`, the
   estimate also allows for the longest table that the job could need, with its names and labels.

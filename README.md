@@ -20,6 +20,11 @@ That prints the following, and then the chart. `--svg` also saves the chart as a
 The exit code is 0 for a schedule, 1 if there's none, 2 for a bad job or option, and 3 if output was
 lost. Pass `-` to read the job from standard input.
 
+`--svg` replaces a file only if it's empty or begins with `<svg`. For any other file, or one that can't be
+read, the run is refused with exit code 2. If the file comes to hold something else during the run, it's
+left alone, and the exit code is 3. Standard streams such as `/dev/stdout`, pipes and devices are just
+written to.
+
 ## The job file
 
     # A router and a glue gun work on the same panel. Lengths are in millimeters.
@@ -179,8 +184,8 @@ out of range would be caught at run time, and stop it with a panic.
 - That no schedule as quick has fewer waits, and which one is chosen if there's still a tie.
 - That the interlocks are the fewest, stand as late as they can, ask for no more than they need, and are
   listed in order. Tests try the other sets on small jobs, on a model machine that runs at any speed.
-- Refusing a bad option, a grid that's too large, or an `--svg` that would replace the job, and reporting
-  lost output.
+- Refusing a bad option, a grid that's too large, or an `--svg` that would replace anything but a picture,
+  and reporting lost output. test/svg.sh tries real links, streams and pipes.
 - That a job which isn't refused stays within `--max-memory`. Tests grow jobs of several shapes under a cap.
 
 The search is also compared with a slow, separate model on thousands of random jobs, with joined moves and

@@ -6,6 +6,7 @@ import ./chart { Chart }
 import ./grid { Grid, State, Timing, is_grid_of, is_way_to_finish, start }
 import ./job { Job, Side }
 import ./parser { parse_job }
+import ./picture_file
 import ./report
 import ./route { quickest_route }
 import ./svg_chart
@@ -52,29 +53,36 @@ fn read_job(options: Options) -> Job {
 
   text = bytes.utf8()
     else fail Failure { exit_code: bad_input, message: "the job isn't UTF-8 text" }
-  job = parse_job(text) catch e {
+  parse_job(text) catch e {
     place: Text = if e.line_number is some(number) { "line {number}: " } else { "" }
     fail Failure { exit_code: bad_input, message: place + e.message }
   }
-
-  if options.svg is some(picture) { refuse_to_overwrite_job(picture.path(), bytes) }
-  job
 }
 
-// This goes by what the file holds, since a job that comes through a pipe has no path to compare.
-fn refuse_to_overwrite_job(picture: Path, job_bytes: [u8]) {
-  holds_job = file_holds(picture, job_bytes) catch e {
-    fail Failure { exit_code: bad_input, message: "{e}" }
+fn refuse_to_destroy(path: Path) {
+  is_free = picture_file.is_free(path) catch e {
+    fail Failure { exit_code: bad_input, message: "--svg can't tell what it would replace: {e}" }
   }
 
-  if holds_job {
-    fail Failure { exit_code: bad_input, message: "--svg would overwrite the job" }
-  }
+  if not is_free { fail would_destroy(path, bad_input) }
 }
 
-fn file_holds(path: Path, bytes: [u8]) -> Bool {
-  stat = io.stat(path) else return false
-  stat.kind == :file and stat.size == bytes.size and io.read(path) == bytes
+fn would_destroy(path: Path, exit_code: u8) -> Failure {
+  message = "--svg won't replace {path}, which holds something other than a picture"
+  Failure { exit_code, message }
+}
+
+fn save_picture(path: Path, job: Job, chart: Chart, route: List<State>?) {
+  io.save_or_print(path, add => {
+    svg_chart.draw(job, chart, route, add)
+
+    // The file may have changed during the run, and this is the last chance to leave it alone.
+    if picture_file.has_report(path) or not picture_file.is_free(path) {
+      fail would_destroy(path, output_lost)
+    }
+  }) catch io.Error(e) {
+    fail Failure { exit_code: output_lost, message: "the picture wasn't saved: {e}" }
+  }
 }
 
 // The grid grows with the product of the paths, so a slip in a step's size could fill any machine.
@@ -136,6 +144,7 @@ fn run(options: Options) -> u8 {
   }
 
   job = read_job(options)
+  if options.svg is some(file) { refuse_to_destroy(file.path()) }
   refuse_oversized_grid(job, options)
   chart = Chart.new(Grid.new(job, options.timing()))
   route = quickest_route(chart, start)
@@ -148,12 +157,7 @@ fn run(options: Options) -> u8 {
     fail Failure { exit_code: output_lost, message: "the output is incomplete: {e}" }
   }
 
-  if options.svg is some(file) {
-    io.save_or_print(file.path(), add => svg_chart.draw(job, chart, route, add)) catch e {
-      fail Failure { exit_code: output_lost, message: "the picture wasn't saved: {e}" }
-    }
-  }
-
+  if options.svg is some(file) { save_picture(file.path(), job, chart, route) }
   if route is none { blocked } else { scheduled }
 }
 

@@ -330,6 +330,8 @@ test "--svg leaves what another program writes at any time until the picture is 
       expect result.exit_code == 0 or read_file(out) == "notes"
     }
 
+    // Only the save's own last few operations, around its sync and its rename, come too late.
+    expect exit_codes.count(code => code == 0) <= 6
     exit_codes.dedup()
     expect exit_codes == [2, 3, 0]
   })
