@@ -370,6 +370,30 @@ test "the picture of a checkered chart is drawn within --max-memory" with scenar
   })
 }
 
+// Both heads go round one square, and then the second parks in its middle. The pairs of moves that
+// block them grow with the square of the laps.
+fn lapping_heads(laps: Int) -> List<Text> {
+  moves = "move x to 100\nmove y to 100\nmove x to 0\nmove y to 0\n".repeat(laps)
+  [
+    "head router size 50 50 start -100 0\nmove x to 0\n{moves}",
+    "head gluer size 50 50 start 0 -100\nmove y to 0\n{moves}move x to 50\nmove y to 50\n",
+  ]
+}
+
+test "the blocking moves of many laps are listed within --max-memory" with scenarios {
+  scenarios.run(main_with_little_memory, autostart: false, () => {
+    expect run_within_allowance(lapping_heads(80), each("", " --interlocks")) == 1
+  })
+}
+
+test "a long label that's in every blocking pair is printed within --max-memory" with scenarios {
+  router = "head router size 50 50 start 0 0\nstep 1000\nmove x to 1000 \"{"m".repeat(1000)}\"\n"
+  gluer = "head gluer size 50 50 start 500 0\n" + "move x to 600\nmove x to 500\n".repeat(1400)
+  scenarios.run(main_with_little_memory, autostart: false, () => {
+    expect run_within_allowance([router, gluer], each("", " --interlocks")) == 1
+  })
+}
+
 // Two of these that are just clear need an interlock at every step, and each row has the label.
 fn follower(name: Str, from: Int, steps: Int, label: Str = "") -> Text {
   "head {name} size 100 100 start {from} 0\nmove x to {from + 100 * steps} \"seam{label}\"\n"
