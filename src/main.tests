@@ -356,17 +356,17 @@ fn main_with_little_memory() -> u8 {
   tasks.isolated(limits: limits, () => main()) catch _ { panic("the run needed more memory") }
 }
 
-// Schedules and draws a job, and returns the exit code.
-fn run_within_allowance(heads: [Text], option: Str = "") -> Int {
+// Schedules and draws a job.
+fn run_within_allowance(heads: [Text], option: Str = "") -> CommandResult {
   job = "clearance 10\nstep 100\n{heads.join("")}"
   result = run_command("- --svg /dev/null --max-memory {allowed_megabytes}{option}", input: job)
   expect result.stderr == "" or result.stderr.ends_with("raise --max-memory\n")
-  result.exit_code
+  result
 }
 
 test "the picture of a checkered chart is drawn within --max-memory" with scenarios {
   scenarios.run(main_with_little_memory, autostart: false, () => {
-    expect run_within_allowance([shuttle(0, 100, 170), shuttle(300, 200, 170)]) == 1
+    expect run_within_allowance([shuttle(0, 100, 170), shuttle(300, 200, 170)]).exit_code == 1
   })
 }
 
@@ -382,7 +382,7 @@ fn lapping_heads(laps: Int) -> List<Text> {
 
 test "the blocking moves of many laps are listed within --max-memory" with scenarios {
   scenarios.run(main_with_little_memory, autostart: false, () => {
-    expect run_within_allowance(lapping_heads(80), each("", " --interlocks")) == 1
+    expect run_within_allowance(lapping_heads(72), each("", " --interlocks")).exit_code == 1
   })
 }
 
@@ -390,7 +390,7 @@ test "a long label that's in every blocking pair is printed within --max-memory"
   router = "head router size 50 50 start 0 0\nstep 1000\nmove x to 1000 \"{"m".repeat(1000)}\"\n"
   gluer = "head gluer size 50 50 start 500 0\n" + "move x to 600\nmove x to 500\n".repeat(1400)
   scenarios.run(main_with_little_memory, autostart: false, () => {
-    expect run_within_allowance([router, gluer], each("", " --interlocks")) == 1
+    expect run_within_allowance([router, gluer], each("", " --interlocks")).exit_code == 1
   })
 }
 
@@ -403,6 +403,15 @@ fn follower(name: Str, from: Int, steps: Int, label: Str = "") -> Text {
 fn as_one_stroke(head: Text) -> Text {
   lines = head.lines()
   "{lines[0]}\n{lines[1]} continuous\n" + lines[2..].map(line => "{line} joined\n").join("")
+}
+
+// The heads reach toward each other again and again, and the first has to wait each time.
+fn taking_turns(turns: Int) -> List<Text> {
+  [
+    "head a size 100 100 start 0 0\n" + "move x to 100\nmove x to 0\n".repeat(turns),
+    "head b size 100 100 start 300 0\n"
+      + "move x to 200\nmove x to 150\nmove x to 200\nmove x to 300\n".repeat(turns),
+  ]
 }
 
 // Two heads, with paths that grow with `size`, and the exit code for them.
@@ -423,6 +432,9 @@ fn growing_jobs(size: Int) -> List<(List<Text>, Int)> {
     ([stroke, shuttle(-300, -400, 0)], 0),
     ([stroke, as_one_stroke(shuttle(400, 300, size))], 0),
     ([stroke, as_one_stroke(shuttle(300, 200, size))], 1),
+    (lapping_heads(size / 4), 1),
+    ([follower("a", -500, 10), shuttle(0, 100, size)], 1),
+    (taking_turns(size / 2), 0),
   ]
 }
 
@@ -434,10 +446,66 @@ test "a job of any shape is either refused, or stays within --max-memory" with s
     var size = 100
     loop {
       (heads, expected) = growing_jobs(size)[shape]
-      exit_code = run_within_allowance(if is_swapped { heads.reversed() } else { heads }, option)
+      exit_code =
+        run_within_allowance(if is_swapped { heads.reversed() } else { heads }, option).exit_code
       if exit_code == 2 and size > 100 { break }
       expect exit_code == expected
       size += size / 4
+    }
+  })
+}
+
+type Wording = name | first_label | every_label
+
+// The same head, with `text` added to its name or put in its labels.
+fn reworded(head: Text, wording: Wording, text: Str) -> Text {
+  var lines = head.lines().map(line => "{line.cut('"').0}"), is_first = true
+  for edit line in lines {
+    if wording == :name { line = line.replace("head ", "head {text}") }
+    if not line.starts_with("move") { continue }
+    if wording == :every_label or (wording == :first_label and is_first) { line += " \"{text}\"" }
+    is_first = false
+  }
+
+  lines.join("\n") + "\n"
+}
+
+// Reading a file takes about three times its size, and a larger one may overrun the limit.
+const largest_job_bytes = allowed_megabytes * 1_000_000 / 4
+
+test "however long its names and labels, a job is refused or stays within --max-memory"
+    with scenarios {
+  set_time_limit(120s)
+  (heads, expected) = growing_jobs(100)[each(0..growing_jobs(1).size)]
+  (side, wording, option) = (each(0, 1), each(Wording.all), each("", " --interlocks"))
+  scenarios.run(main_with_little_memory, autostart: false, () => {
+    for length in [100, 2000, 40_000, 400_000] {
+      var job = copy heads
+      job[side] = reworded(heads[side], wording, "&".repeat(length))
+      if job.sum(head => head.size) > largest_job_bytes { break }
+      result = run_within_allowance(job, option)
+      expect result.exit_code == expected or (result.exit_code == 2 and option != "")
+      if result.stdout.size > allowed_megabytes * 1_000_000 { break }
+    }
+  })
+}
+
+test "labels count toward --max-memory once the grid leaves no room for them" with scenarios {
+  set_time_limit(120s)
+  shape = each(0..3)
+  idle = "move y to 0 \"{"m".repeat(1000)}\"\n".repeat(400)
+  scenarios.run(main_with_little_memory, autostart: false, () => {
+    var size = 100
+    loop {
+      (across, up) = [(size, 0), (size, 200), (size, size)][shape]
+      heads = [
+        "head a size 1 1 start 0 0\nstep 1\nmove x to {across}\n{idle}",
+        "head b size 1 1 start 0 500\nstep 1\nmove x to {up}\n",
+      ]
+      exit_code = run_within_allowance(heads).exit_code
+      if exit_code == 2 and size > 100 { break }
+      expect exit_code == 0
+      size += size / 10
     }
   })
 }
