@@ -44,6 +44,8 @@ const bytes_per_move = 512
 const bytes_per_interlock = 512
 const copies_of_a_row = 8
 
+const print_bytes = 65_536  // how much is gathered for each write
+
 type Failure { exit_code: u8, message: Text }
 
 fn read_job(options: Options) -> Job {
@@ -70,6 +72,22 @@ fn refuse_to_destroy(path: Path) {
 fn would_destroy(path: Path, exit_code: u8) -> Failure {
   message = "--svg won't replace {path}, which holds something other than a picture"
   Failure { exit_code, message }
+}
+
+// Prints what `fill` adds. Unlike `io.with_stdout`, it lets the caller choose the exit code if the
+// reader has gone.
+fn print_in_pieces(fill: fn(fn([u8]) fails io.Error) fails io.Error) {
+  var pending = List<u8>()
+  fill(
+    piece => for part in piece.chunks(print_bytes) {
+      pending.extend(part)
+      if pending.size < print_bytes { continue }
+      io.write_stdout(pending)
+      pending.clear()
+    }
+  )
+
+  io.write_stdout(pending)
 }
 
 fn save_picture(path: Path, job: Job, chart: Chart, route: List<State>?) {
@@ -120,15 +138,15 @@ spec fn is_answer_to(job: Job, options: Options, grid: Grid, answer: List<State>
 
 fn run(options: Options) -> u8 {
   // All that's reported or drawn is the answer to the job that was read.
-  claim before report.describe_schedule(job, grid, route) {
+  claim before report.describe_schedule(job, grid, route, _) {
     read_job returned job and is_answer_to(job, options, grid, route)
   }
 
-  claim before report.describe_blockage(job, grid) {
+  claim before report.describe_blockage(job, grid, _) {
     read_job returned job and is_answer_to(job, options, grid, none)
   }
 
-  claim before text_chart.draw(job, chart, route) {
+  claim before text_chart.draw(job, chart, route, _) {
     read_job returned job and is_answer_to(job, options, chart.grid, route)
   }
 
@@ -148,12 +166,15 @@ fn run(options: Options) -> u8 {
   refuse_oversized_grid(job, options)
   chart = Chart.new(Grid.new(job, options.timing()))
   route = quickest_route(chart, start)
-  text: Text = match route {
-    some(states) => report.describe_schedule(job, chart.grid, states)
-    none => report.describe_blockage(job, chart.grid)
-  }
+  print_in_pieces(add => {
+    match route {
+      some(states) => report.describe_schedule(job, chart.grid, states, add)
+      none => report.describe_blockage(job, chart.grid, add)
+    }
 
-  io.write_stdout("{text}\n{text_chart.draw(job, chart, route)}") catch e {
+    add("\n")
+    text_chart.draw(job, chart, route, add)
+  }) catch e {
     fail Failure { exit_code: output_lost, message: "the output is incomplete: {e}" }
   }
 

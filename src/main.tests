@@ -79,14 +79,14 @@ test "the exit code, the report and both charts are all about the job that was r
       can_finish = ticks_from((0, 0), model.successors()).has(model.goal())
         and not model.collides((0, 0), (0, 0))
       route = quickest_route(chart, start)
-      words: Text = match route {
-        some(states) => report.describe_schedule(job, chart.grid, states)
-        none => report.describe_blockage(job, chart.grid)
-      }
+      words = samples.gathered(add => match route {
+        some(states) => report.describe_schedule(job, chart.grid, states, add)
+        none => report.describe_blockage(job, chart.grid, add)
+      })
 
       expect run_command("- --svg out.svg{option}", input: samples.job_text(job)) == CommandResult {
         exit_code: if can_finish { 0 } else { 1 },
-        stdout: "{words}\n{text_chart.draw(job, chart, route)}",
+        stdout: "{words}\n{samples.gathered(add => text_chart.draw(job, chart, route, add))}",
       }
 
       var picture = List<u8>()

@@ -6,10 +6,18 @@ import ./parser { parse_job }
 import ./route { quickest_route }
 import ./samples
 
+fn schedule_text(job: Job, grid: Grid, route: [State]) -> Text {
+  samples.gathered(add => describe_schedule(job, grid, route, add))
+}
+
+fn blockage_text(job: Job, grid: Grid) -> Text {
+  samples.gathered(add => describe_blockage(job, grid, add))
+}
+
 fn report_for(job: Job) -> Text {
   chart = Chart.new(Grid.new(job))
-  route = quickest_route(chart, start) else return describe_blockage(job, chart.grid)
-  describe_schedule(job, chart.grid, route)
+  route = quickest_route(chart, start) else return blockage_text(job, chart.grid)
+  schedule_text(job, chart.grid, route)
 }
 
 test "a head that waits to begin a continuous move waits before it, and not during it" {
@@ -33,6 +41,19 @@ test "a head that waits to begin a continuous move waits before it, and not duri
     b        2  -0.5  -60.25             2           6  before move 3 "bead" (line 8, continuous)
 
     """
+}
+
+test "the columns line up under a name of any width, on either head" {
+  name = each("c", "Head", "é", "e\u{301}", "龍門銑床", "n".repeat(68), "n".repeat(200))
+  job = parse_job(samples.crossing.replace(each("head a", "head b"), "head {name}"))
+  table = unicode.format_table(
+    [
+      ["Head", "Step", "X", "Y", "Stop at tick", "Go at tick", "Where"],
+      [job.second.name, "2", "40", "20", "2", "6", "during move 1 (line 6)"],
+    ],
+    [:left, :right, :right, :right, :right, :right],
+  )
+  expect report_for(job).ends_with("Waiting points:\n{table}")
 }
 
 test "a head that has finished is named by its last move" {
@@ -127,7 +148,7 @@ test "heads that follow the printed waits stay clear, and finish when the report
     job = samples.random_job(seed, has_joins)
     chart = Chart.new(Grid.new(job))
     route = quickest_route(chart, start) else continue
-    (report, model) = (describe_schedule(job, chart.grid, route), Model.new(job))
+    (report, model) = (schedule_text(job, chart.grid, route), Model.new(job))
     lines = report.lines()
     rows = rows_in(report)
     expect rows.map(row => number(row[4])).is_sorted()
@@ -190,9 +211,9 @@ test "heads that obey the printed interlocks are safe, and on time they keep the
     chart = Chart.new(Grid.new(job, :interlocks))
     route = quickest_route(chart, start) else continue
     (report, model, machine) =
-      (describe_schedule(job, chart.grid, route), Model.new(job), Machine.new(job))
+      (schedule_text(job, chart.grid, route), Model.new(job), Machine.new(job))
     (above, table) = report.trim_suffix("\nNo interlocks are needed.\n").cut_text("\nInterlocks:\n")
-    expect above == describe_schedule(job, Grid.new(job, :clock), route) and above != report
+    expect above == schedule_text(job, Grid.new(job, :clock), route) and above != report
 
     holds = rows_in(table else "").map(row => read_hold(model, row))
     expect holds.size == list_interlocks(chart.grid, route).size
@@ -233,7 +254,7 @@ test "every blocking pair is printed, under the names that the job gives its mov
       lines.push("  {first} against {blocker_words(job.second, conflict.second_move)}")
     }
 
-    expect describe_blockage(job, chart.grid) == lines.join("\n") + "\n"
+    expect blockage_text(job, chart.grid) == lines.join("\n") + "\n"
     if lines.any(line => line.contains("parked after move 3")) { with_parked_head += 1 }
   }
 

@@ -1,4 +1,4 @@
-// Jobs that several modules' tests use.
+// Jobs, and a helper, that several modules' tests use.
 import random
 import ./geometry { Coordinate, Outline, Point }
 import ./job { Head, Job, Move }
@@ -147,4 +147,11 @@ pub fn job_text(job: Job) -> Text {
 fn millimeters(micrometers: Int) -> Text {
   sign = if micrometers < 0 { "-" } else { "" }
   "{sign}{micrometers.abs() / 1000}.{(micrometers.abs() % 1000).zero_pad(3)}"
+}
+
+// All that `fill` adds, in one piece.
+pub fn gathered(fill: fn(fn([u8]))) -> Text {
+  var bytes = List<u8>()
+  fill(piece => bytes.extend(piece))
+  bytes.into_text() else panic("the output is UTF-8")
 }

@@ -12,17 +12,19 @@ const label_spacing = 10
 // The chart, shrunk so that each cell covers `across` by `up` states.
 type Canvas { across: Int, up: Int, rows: List<List<Mark>> }
 
-pub fn draw(job: Job, chart: Chart, route: List<State>?) -> Text {
+// Passes the chart to `add` in pieces, so that a long name is never copied.
+pub fn draw<E>(job: Job, chart: Chart, route: List<State>?, add: fn([u8]) fails E) {
   canvas = paint(chart, route)
-  var text = "Chart of steps taken, with {job.first.name} across and {job.second.name} up:\n"
-  text.add(canvas.with_axes())
-  for mark in marks_in_legend(route is not none) { text.add("  {mark.symbol} {mark.meaning}\n") }
+  add("Chart of steps taken, with ")
+  add(job.first.name)
+  add(" across and ")
+  add(job.second.name)
+  add(" up:\n{canvas.with_axes()}")
+  for mark in marks_in_legend(route is not none) { add("  {mark.symbol} {mark.meaning}\n") }
   if canvas.across > 1 or canvas.up > 1 {
-    text.add("Each mark covers {canvas.across} by {canvas.up} states, ")
-    text.add("and is the last in this list that applies.\n")
+    add("Each mark covers {canvas.across} by {canvas.up} states, ")
+    add("and is the last in this list that applies.\n")
   }
-
-  text
 }
 
 fn paint(chart: Chart, route: List<State>?) -> Canvas {

@@ -7,7 +7,7 @@ import ./samples
 fn drawing_of(text: Str) -> Text {
   job = parse_job(text)
   chart = Chart.new(Grid.new(job))
-  draw(job, chart, quickest_route(chart, start))
+  samples.gathered(add => draw(job, chart, quickest_route(chart, start), add))
 }
 
 test "a small chart shows every state" {
@@ -132,7 +132,7 @@ fn check_printed_chart(job: Job) -> Reading {
     for wait in list_waits(states) { marked.push((states[wait.from], "W")) }
   }
 
-  drawing = draw(job, chart, route)
+  drawing = samples.gathered(add => draw(job, chart, route, add))
   reading = read_chart(drawing)
   var expected = Map<State, Text>()
   for (state, symbol) in marked {

@@ -32,6 +32,15 @@ code=0
 [ "$code" = 3 ] || { echo "expected exit code 3, but got $code"; exit 1; }
 expect_text err 'the output is incomplete'
 
+# Nor may one whose reader goes away partway.
+{
+  printf 'clearance 10\nstep 1000\nhead a size 50 50 start 0 0\nmove x to 1000\n'
+  echo 'head b size 50 50 start 500 0'
+  seq 10000 | sed 's/.*/move x to 600\nmove x to 500/'
+} > long_list.job
+{ code=0; "$PROGRAM" long_list.job 2> err || code=$?; echo "exit code $code" > code; } | head -1 > out
+expect_text code 'exit code 3'
+
 # The heads meet head on, in 600 moves each.
 {
   printf 'clearance 10\nstep 1\nhead a size 10 10 start 0 0\n'
