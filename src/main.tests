@@ -405,6 +405,16 @@ fn as_one_stroke(head: Text) -> Text {
   "{lines[0]}\n{lines[1]} continuous\n" + lines[2..].map(line => "{line} joined\n").join("")
 }
 
+// Half of all the pairs of these heads' moves are listed as blocking.
+fn jostling(trips: Int) -> List<Text> {
+  [
+    "head a size 50 50 start 100 0\n" + "move y to 50\nmove y to 0\n".repeat(trips),
+    "head b size 50 50 start 0 100\n"
+      + "move x to 100\nmove x to 50\n".repeat(trips)
+      + "move y to 50\n",
+  ]
+}
+
 // The heads reach toward each other again and again, and the first has to wait each time.
 fn taking_turns(turns: Int) -> List<Text> {
   [
@@ -433,6 +443,7 @@ fn growing_jobs(size: Int) -> List<(List<Text>, Int)> {
     ([stroke, as_one_stroke(shuttle(400, 300, size))], 0),
     ([stroke, as_one_stroke(shuttle(300, 200, size))], 1),
     (lapping_heads(size / 4), 1),
+    (jostling(size / 2), 1),
     ([follower("a", -500, 10), shuttle(0, 100, size)], 1),
     (taking_turns(size / 2), 0),
   ]
