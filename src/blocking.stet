@@ -23,6 +23,55 @@ import ./track { Track }
 // A move of each head, by index. One past a head's last move stands for where it's parked.
 pub data Conflict { first_move: Size, second_move: Size }
 
+// A set of conflicts. Half of a grid's pairs of moves can be in it, so it has just a byte for each.
+// marks[move][steps] is for that move of the first head, and the second's move after those steps.
+// A move that's in no conflict has an empty list.
+pub type Blame { marks: List<List<Bool>> }
+
+fn Blame.new(grid: Grid) -> Blame {
+  claim has_room(grid, result)
+    and every conflict: Conflict { not is_listed(grid, result, conflict) }
+
+  Blame { marks: List.filled(grid.first.stops[grid.first.step_count()].move + 1, List<Bool>()) }
+}
+
+// Adds the pair of moves that the heads are on at this state.
+fn Blame.add(edit self, grid: Grid, state: State) {
+  proved require is_on(grid, state) and has_room(grid, self)
+  claim has_room(grid, self)
+  claim every conflict: Conflict {
+    is_listed(grid, self, conflict)
+      == (is_listed(grid, old self, conflict) or conflict == pair_at(grid, state))
+  }
+
+  edit marks = @marks[grid.first.stops[state.first].move]
+  marks.grow_to(grid.second.stops.size, false)
+  marks[state.second] = true
+}
+
+// Returns the conflicts that one of the first head's moves is in, in the order of the second's.
+pub fn Blame.conflicts_of(self, grid: Grid, first_move: Size) -> List<Conflict> {
+  claim every conflict: Conflict {
+    result.has(conflict) == (conflict.first_move == first_move and is_listed(grid, self, conflict))
+  }
+
+  marks = @marks.get(first_move) else return []
+  var conflicts = List<Conflict>()
+  for steps, is_marked in marks {
+    invariant every conflict: Conflict {
+      conflicts.has(conflict)
+        == (conflict.first_move == first_move and any earlier in 0..steps {
+          marks[earlier] and move_at(grid.second, earlier) == conflict.second_move
+        })
+    }
+
+    if not is_marked { continue }
+    conflicts.push(Conflict { first_move, second_move: grid.second.stops[steps].move })
+  }
+
+  conflicts
+}
+
 // The states of one pair of moves. They go up to `right` and `top`, but don't include them.
 data Block { left: Size, right: Size, bottom: Size, top: Size }
 
@@ -32,37 +81,53 @@ type Region =
   | neither
 
 // Returns conflicts that together leave no schedule, and of which none could be left out.
-pub fn blocking_moves(grid: Grid) -> List<Conflict> {
+pub fn blocking_moves(grid: Grid) -> Blame {
   proved require fewest_ticks(grid, start) is none
   claim terminates
   claim never panics
-  claim not result.is_empty()
-  claim not can_finish(grid, :only(SpecSet.of(result)))
-  claim every left_out in result {
-    can_finish(grid, :only(SpecSet.of(result).without(left_out)))
+  claim every conflict: Conflict {
+    is_listed(grid, result, conflict) == listed(grid, result).has(conflict)
+  }
+
+  claim not listed(grid, result).is_empty()
+  claim not can_finish(grid, :only(listed(grid, result)))
+  claim every left_out: Conflict {
+    if is_listed(grid, result, left_out) {
+      can_finish(grid, :only(listed(grid, result).without(left_out)))
+    }
   }
 
   // No pair of moves is blamed unless the heads really do come too close during them.
-  claim every conflict in result { is_real(grid, conflict) } by {
-    only_real_conflicts_matter(grid, SpecSet.of(result), conflict)
+  claim every conflict: Conflict {
+    if is_listed(grid, result, conflict) { is_real(grid, conflict) }
+  } by {
+    only_real_conflicts_matter(grid, listed(grid, result), conflict)
   }
 
   // That's so of those very moves, and not just of a stroke that one of them is part of.
-  claim every conflict in result { can_meet(grid, conflict) } by {
-    only_real_conflicts_matter(grid, SpecSet.of(result), conflict)
+  claim every conflict: Conflict {
+    if is_listed(grid, result, conflict) { can_meet(grid, conflict) }
+  } by {
+    only_real_conflicts_matter(grid, listed(grid, result), conflict)
     real_conflicts_meet(grid, conflict)
   }
 
   proof empty_table_lets_heads_through(grid)
-  if not grid.is_clear(start) { return [conflict_at(grid, start)] }
+  var blame = Blame.new(grid)
+  if not grid.is_clear(start) {
+    blame.add(grid, start)
+    return blame
+  }
 
-  var regions = mark_start_side(grid), blamed = List<Conflict>(), right = grid.first.stops.size
+  var regions = mark_start_side(grid), right = grid.first.stops.size
   spec var standing = all_pairs(grid)
+  spec var blamed = List<Conflict>()
   while right > 0 {
     decreases right
     invariant is_boundary(grid.first, right) and has_start_side(grid, regions)
     invariant is_settled(grid, regions, :only(standing), right, right, 0)
     invariant is_blamed_so_far(grid, blamed, standing, right, right, 0)
+    invariant holds(grid, blame, blamed)
 
     left = start_of_move(grid.first, right - 1)
     var top = grid.second.stops.size
@@ -71,16 +136,19 @@ pub fn blocking_moves(grid: Grid) -> List<Conflict> {
       invariant is_boundary(grid.second, top) and has_start_side(grid, regions)
       invariant is_settled(grid, regions, :only(standing), left, right, top)
       invariant is_blamed_so_far(grid, blamed, standing, left, right, top)
+      invariant holds(grid, blame, blamed)
 
       block = Block { left, right, bottom: start_of_move(grid.second, top - 1), top }
-      conflict = conflict_at(grid, State { first: left, second: block.bottom })
+      corner = State { first: left, second: block.bottom }
+      spec conflict = pair_at(grid, corner)
       prove is_block_of(grid, block, conflict)
       if try_lifting(grid, block, edit regions, proof_only(standing)) {
         proof lifted_one_more(grid, blamed, standing, block, conflict)
         spec standing = standing.without(conflict)
       } else {
         proof blamed_one_more(grid, blamed, standing, block, conflict)
-        blamed.push(conflict)
+        spec blamed = blamed + [conflict]
+        blame.add(grid, corner)
       }
 
       top = block.bottom
@@ -89,17 +157,9 @@ pub fn blocking_moves(grid: Grid) -> List<Conflict> {
     right = left
   }
 
-  blamed.reverse()
-  proof start_side_is_cut_off(grid, regions, :only(SpecSet.of(blamed)))
-  proof still_needed(grid, blamed, :only(standing), :only(SpecSet.of(blamed)))
-  blamed
-}
-
-fn conflict_at(grid: Grid, state: State) -> Conflict {
-  Conflict {
-    first_move: grid.first.stops[state.first].move,
-    second_move: grid.second.stops[state.second].move,
-  }
+  proof start_side_is_cut_off(grid, regions, :only(listed(grid, blame)))
+  proof still_needed(grid, blamed, :only(standing), :only(listed(grid, blame)))
+  blame
 }
 
 // The first stop that belongs to the same move as stop `last`.
@@ -246,6 +306,16 @@ fn leads_to_goal_side(grid: Grid, regions: [List<Region>], state: State, is_lift
 }
 
 // The rest of this file says what it means for some conflicts to block a job, apart from the code.
+
+pub spec fn is_listed(grid: Grid, blame: Blame, conflict: Conflict) -> Bool {
+  blame.marks.get(conflict.first_move) is some(marks) and any steps in 0..marks.size {
+    marks[steps] and move_at(grid.second, steps) == conflict.second_move
+  }
+}
+
+pub spec fn listed(grid: Grid, blame: Blame) -> SpecSet<Conflict> {
+  all_pairs(grid).filter(conflict => is_listed(grid, blame, conflict))
+}
 
 // The pairs of moves in which the heads have to keep their clearance. In any other pair, they may
 // pass through each other.

@@ -5,7 +5,7 @@ import ./parser { parse_job }
 import ./samples
 
 fn blamed_in(text: Str) -> List<(Size, Size)> {
-  blocking_moves(Grid.new(parse_job(text))).map(each => (each.first_move, each.second_move))
+  samples.conflicts_in(Grid.new(parse_job(text))).map(each => (each.first_move, each.second_move))
 }
 
 test "two moves that meet head on" { expect blamed_in(samples.head_on) == [(0, 0)] }
@@ -57,7 +57,7 @@ test "the named moves block the job by themselves, and each pair is needed for t
     is_finished = ticks_from((0, 0), model.successors()).has(model.goal())
     if is_finished and not model.collides((0, 0), (0, 0)) { continue }
 
-    blamed = blocking_moves(Grid.new(job, timing))
+    blamed = samples.conflicts_in(Grid.new(job, timing))
     expect is_blocked_by(model, blamed)
     for left_out in blamed {
       expect not is_blocked_by(model, blamed.filter(each => each != left_out))
@@ -89,6 +89,6 @@ test "the heads really can meet in each pair that's named" {
     grid = Grid.new(job, timing)
     if Chart.new(grid).outlook(start) is :both_finish(_) { continue }
     model = Model.new(job, timing)
-    expect blocking_moves(grid).all(conflict => can_meet(model, conflict))
+    expect samples.conflicts_in(grid).all(conflict => can_meet(model, conflict))
   }
 }

@@ -121,12 +121,15 @@ pub fn describe_blockage<E>(job: Job, grid: Grid, add: fn([u8]) fails E) {
   if not grid.is_clear(start) { add("The heads are too close where they start.\n") }
   if not grid.is_clear(grid.goal()) { add("The heads are too close where they finish.\n") }
   add("\nBlocking moves:\n")
-  for conflict in blocking_moves(grid) {
-    add("  ")
-    add_blocker(job.first, conflict.first_move, add)
-    add(" against ")
-    add_blocker(job.second, conflict.second_move, add)
-    add("\n")
+  blame = blocking_moves(grid)
+  for first_move in 0..=job.first.moves.size {
+    for conflict in blame.conflicts_of(grid, first_move) {
+      add("  ")
+      add_blocker(job.first, conflict.first_move, add)
+      add(" against ")
+      add_blocker(job.second, conflict.second_move, add)
+      add("\n")
+    }
   }
 }
 

@@ -249,7 +249,7 @@ test "every blocking pair is printed, under the names that the job gives its mov
     }
 
     lines.push("\nBlocking moves:")
-    for conflict in blocking_moves(chart.grid) {
+    for conflict in samples.conflicts_in(chart.grid) {
       first = blocker_words(job.first, conflict.first_move)
       lines.push("  {first} against {blocker_words(job.second, conflict.second_move)}")
     }

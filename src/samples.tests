@@ -1,6 +1,8 @@
-// Jobs, and a helper, that several modules' tests use.
+// Jobs, and helpers, that several modules' tests use.
 import random
+import ./blocking { Conflict, blocking_moves }
 import ./geometry { Coordinate, Outline, Point }
+import ./grid { Grid }
 import ./job { Head, Job, Move }
 
 // The paths cross in the middle, so one head has to let the other by.
@@ -154,4 +156,12 @@ pub fn gathered(fill: fn(fn([u8]))) -> Text {
   var bytes = List<u8>()
   fill(piece => bytes.extend(piece))
   bytes.into_text() else panic("the output is UTF-8")
+}
+
+// All of a blocked grid's blocking moves, in one list.
+pub fn conflicts_in(grid: Grid) -> List<Conflict> {
+  blame = blocking_moves(grid)
+  var conflicts = List<Conflict>()
+  for move in 0..=grid.first.move_ends.size { conflicts.append(blame.conflicts_of(grid, move)) }
+  conflicts
 }

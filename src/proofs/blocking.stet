@@ -35,6 +35,16 @@ spec fn all_pairs(grid: Grid) -> SpecSet<Conflict> {
   })))
 }
 
+spec fn has_room(grid: Grid, blame: Blame) -> Bool {
+  every stop in grid.first.stops { stop.move < blame.marks.size }
+}
+
+spec fn holds(grid: Grid, blame: Blame, blamed: [Conflict]) -> Bool {
+  has_room(grid, blame)
+    and (every conflict in blamed { all_pairs(grid).has(conflict) })
+    and every conflict: Conflict { is_listed(grid, blame, conflict) == blamed.has(conflict) }
+}
+
 // Whether no move has stops both below `n` and from `n` up.
 spec fn is_boundary(track: Track, n: Int) -> Bool {
   n == 0
