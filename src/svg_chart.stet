@@ -13,8 +13,8 @@ const margin = 70
 const legend_width = 270
 const least_label_gap = 36.0
 
-// An outline is written out as a path once it has this many bytes.
-const outline_bytes = 16_384
+// An outline or a name is written out in pieces of about this size.
+const piece_bytes = 16_384
 
 // A run of states in one column that have the same mark, from `bottom` up to but not including
 // `top`.
@@ -35,13 +35,9 @@ pub fn draw<E>(job: Job, chart: Chart, route: List<State>?, add: fn([u8]) fails 
     <svg xmlns="http://www.w3.org/2000/svg" width="{width}" height="{height}" viewBox="0 0 {width} {height}" font-family="sans-serif" font-size="13">
     <rect width="{width}" height="{height}" fill="white"/>
     <g transform="translate({margin} {margin})">
-    <text x="0" y="-28" font-size="18">{job.first.name} and {job.second.name}: {outcome}</text>
-
+    <text x="0" y="-28" font-size="18">
     """
   closing: Html = """
-
-    {axis_across(job.first, grid.first)}
-    {axis_up(job.second, grid.second)}
     <rect width="{plot_size}" height="{plot_size}" fill="none" stroke="#334155"/>
     {schedule}
     {legend(route is not none)}
@@ -50,9 +46,33 @@ pub fn draw<E>(job: Job, chart: Chart, route: List<State>?, add: fn([u8]) fails 
 
     """
 
-  add(as_xml(opening))
+  add(opening.text())
+  add_name(job.first, add)
+  add(" and ")
+  add_name(job.second, add)
+  add(": {outcome}</text>\n")
   draw_regions(chart, add)
-  add(as_xml(closing))
+  add("\n")
+  add_axis(axis_across(job.first, grid.first), job.first, add)
+  add_axis(axis_up(job.second, grid.second), job.second, add)
+  add(closing.text())
+}
+
+// Escapes a piece at a time, since a name may be of any length.
+fn add_name<E>(head: Head, add: fn([u8]) fails E) {
+  var rest = head.name[..]
+  while not rest.is_empty() {
+    piece = rest.first_bytes(piece_bytes)
+    add(as_xml("{piece}"))
+    rest = rest[piece.size..]
+  }
+}
+
+// `axis` ends with the opening tag of its title.
+fn add_axis<E>(axis: Html, head: Head, add: fn([u8]) fails E) {
+  add(axis.text())
+  add_name(head, add)
+  add(": steps taken, and the move that begins there</text>\n")
 }
 
 // A name may hold these two characters, but XML forbids them even if they're escaped.
@@ -86,7 +106,7 @@ fn each_outline<E>(chart: Chart, visit: fn(Mark, Str) fails E) {
     if next_runs == runs { continue }
     for run in runs {
       edit outline = outlines.get_or_insert(run.mark, "")
-      if outline.size >= outline_bytes { visit(run.mark, replace(edit outline, "")) }
+      if outline.size >= piece_bytes { visit(run.mark, replace(edit outline, "")) }
       outline.add("M{left} {run.bottom}H{right}V{run.top}H{left}z")
     }
 
@@ -150,7 +170,7 @@ fn axis_across(head: Head, track: Track) -> Html {
 
   """
     {parts}
-    <text x="{plot_size / 2}" y="{plot_size + 56}" text-anchor="middle">{head.name}: steps taken, and the move that begins there</text>
+    <text x="{plot_size / 2}" y="{plot_size + 56}" text-anchor="middle">
     """
 }
 
@@ -167,7 +187,7 @@ fn axis_up(head: Head, track: Track) -> Html {
 
   """
     {parts}
-    <text transform="translate(-54 {plot_size / 2}) rotate(-90)" text-anchor="middle">{head.name}: steps taken, and the move that begins there</text>
+    <text transform="translate(-54 {plot_size / 2}) rotate(-90)" text-anchor="middle">
     """
 }
 

@@ -82,6 +82,13 @@ test "a head's name can't put a character in the picture that XML forbids" {
   expect picture.contains("a\u{fffd} and b") and not picture.contains(forbidden)
 }
 
+test "a long name is whole and escaped, wherever its pieces end" {
+  name = "x".repeat(each(1..=4)) + "龍<".repeat(piece_bytes / 2)
+  picture = picture_of(samples.crossing.replace("head a", "head {name}"))
+  escaped = name.replace("<", "&lt;")
+  expect picture.contains(">{escaped} and b: ") and picture.contains(">{escaped}: steps taken")
+}
+
 // The tests below read the finished picture as a person would, by its legend and its axes.
 
 // A tag without its angle brackets, and the text that follows it.
