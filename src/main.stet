@@ -4,7 +4,8 @@ import io
 import system
 import ./chart { Chart }
 import ./grid { Grid, State, Timing, is_grid_of, is_way_to_finish, start }
-import ./job { Job, Side }
+import ./job { Job }
+import ./memory
 import ./parser { parse_job }
 import ./picture_file
 import ./report
@@ -36,13 +37,6 @@ const scheduled: u8 = 0
 const blocked: u8 = 1
 const bad_input: u8 = 2
 const output_lost: u8 = 3
-
-// Measured on large jobs, and rounded up.
-const bytes_per_state = 12
-const bytes_per_step = 128
-const bytes_per_move = 512
-const bytes_per_interlock = 512
-const copies_of_a_row = 8
 
 const print_bytes = 65_536  // how much is gathered for each write
 
@@ -105,25 +99,13 @@ fn save_picture(path: Path, job: Job, chart: Chart, route: List<State>?) {
 
 // The grid grows with the product of the paths, so a slip in a step's size could fill any machine.
 fn refuse_oversized_grid(job: Job, options: Options) {
-  (across, up) = (i128(count_steps(job.first)), i128(count_steps(job.second)))
-  moves = i128(job.first.moves.size + job.second.moves.size)
-  bytes = (across + 1) * (up + 1) * bytes_per_state
-    + (across + up) * bytes_per_step
-    + moves * bytes_per_move
-    + if options.interlocks { min(across, up) * bytes_per_two_rows(job) } else { 0 }
+  (allowance, peak) = (memory.allowance(job, options.timing()), memory.peak(job, options.timing()))
+  bytes = max(allowance, peak)
   if bytes <= options.max_memory * 1_000_000 { return }
-  need = "a grid of {across} by {up} steps needs about {(bytes + 999_999) / 1_000_000} MB"
+  (across, up) = (count_steps(job.first), count_steps(job.second))
+  extra = if peak > allowance { ", with the job's names and labels," } else { "" }
+  need = "a grid of {across} by {up} steps{extra} needs about {(bytes + 999_999) / 1_000_000} MB"
   fail Failure { exit_code: bad_input, message: "{need}: use larger steps, or raise --max-memory" }
-}
-
-// Each head may have an interlock for every step of the shorter path, and its row in the table
-// repeats a name and a label.
-fn bytes_per_two_rows(job: Job) -> Int {
-  name = max(job.first.name.size, job.second.name.size)
-  Side.all.sum(side => {
-    label = job.head(side).moves.map(move => move.label.size).max() else 0
-    bytes_per_interlock + copies_of_a_row * (name + label)
-  })
 }
 
 // Whether this is a quickest schedule for the job, or is none because the job has no schedule.

@@ -349,6 +349,19 @@ test "a grid that would need too much memory is refused before it's built" with 
   })
 }
 
+test "a job is refused for its labels only if they don't fit beside its grid" with scenarios {
+  fine = samples.crossing.replace("step 10", "step 0.25")
+  with_tool(() => {
+    expect run_command("- --max-memory 2", input: fine.replace("across", "m".repeat(800_000)))
+      == run_command("-", input: fine.replace("across", "m".repeat(800_000)))
+    expect run_command("- --max-memory 2", input: fine.replace("across", "m".repeat(1_100_000)))
+      == refusal(
+        "a grid of 320 by 320 steps, with the job's names and labels, needs about 3 MB: "
+          + "use larger steps, or raise --max-memory"
+      )
+  })
+}
+
 const allowed_megabytes = 2
 
 fn main_with_little_memory() -> u8 {
@@ -503,12 +516,14 @@ test "however long its names and labels, a job is refused or stays within --max-
 
 test "labels count toward --max-memory once the grid leaves no room for them" with scenarios {
   set_time_limit(120s)
-  shape = each(0..3)
+  shape = each(0..4)
   idle = "move y to 0 \"{"m".repeat(1000)}\"\n".repeat(400)
   scenarios.run(main_with_little_memory, autostart: false, () => {
     var size = 100
     loop {
-      (across, up) = [(size, 0), (size, 200), (size, size)][shape]
+      // A capped task's heap rounds lists up further than the built program's does. So these grids
+      // have few or tiny lists, and slow/memory.sh measures the others.
+      (across, up) = [(size, 0), (0, size), (size, 3), (3, size)][shape]
       heads = [
         "head a size 1 1 start 0 0\nstep 1\nmove x to {across}\n{idle}",
         "head b size 1 1 start 0 500\nstep 1\nmove x to {up}\n",

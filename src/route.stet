@@ -30,6 +30,7 @@ pub fn quickest_route(chart: Chart, from: State) -> List<State>? {
   :both_finish(ticks) = chart.outlook(from) else return none
   choices = choose_actions(chart)
   var route: List<State> = [from], state = from, action = Action.both
+  route.reserve(Int(ticks))  // Growing would leave gaps that --max-memory doesn't count.
   for tick in 0..Int(ticks) {
     invariant route.size == tick + 1 and route[0] == from and route[tick] == state
     invariant is_legal_route(chart.grid, route) and chart.grid.has(state)

@@ -31,6 +31,7 @@ pub fn Track.new(head: Head) -> Track {
   }
 
   var stops = List<Stop>(), move_ends = List<Point>(), from = head.start, stroke_start = 0
+  stops.reserve(count_steps(head) + 1)  // Growing would leave gaps that --max-memory doesn't count.
   for index, move in head.moves {
     invariant from == position_before(head, index) and stops.size == steps_before(head, index)
     invariant stroke_start == steps_before_stroke(head, index - 1)
