@@ -1,9 +1,11 @@
 # Notes
 
 ## Open questions about the spec
-- Should a stroke carry on over a move that takes no steps and isn't itself marked `joined`? "A move that
-  takes no steps doesn't break a stroke" could mean so. For now it's taken to be about the stroke's own
-  moves, as the first of the other rules below says.
+- Should `--max-memory` count the program's own code and stack? They take under 1 MB, so a job can be over
+  a limit of a few MB by that much. Counting them would refuse small jobs that fit today, so they're left out.
+- Which should give way at the very edge of the limit: staying within it, or refusing no job that would
+  fit? For now it's the second. Where a job's names and labels run to megabytes, it can be refused though it
+  would have fit, by up to a tenth of the limit, or a quarter if it turns out to be blocked.
 
 ## Rules that must always hold
 1. The heads never come closer than the clearance, at a stop or at any instant of a move.
@@ -22,8 +24,12 @@
     interlocks could make safe is quicker.
 11. A job with no joined move gets the answer that it got before there were any, and as quickly.
 12. `--svg` never destroys anything but an earlier picture.
+13. A job that isn't refused stays within `--max-memory`, however long its report. Only reading a huge
+    job file may take more.
 
-With `--interlocks`, rules 4 to 6 count only the schedules that interlocks could make safe.
+With `--interlocks`, rules 4 to 6 count only the schedules that interlocks could make safe, with one
+exception. No interlocks could get the heads past the blocking moves, but it may not take every pair to
+rule that out. That none could be left out is so only under the rule for stepping together.
 
 ## Other rules that a user would notice
 - Only the two heads are obstacles. If one beam can't pass the other, give the heads the depth of their
@@ -58,7 +64,8 @@ With `--interlocks`, rules 4 to 6 count only the schedules that interlocks could
   exits with 3. A link to a standard stream's file counts as that stream.
 - `--svg` onto a folder isn't refused at the start: the report is printed, and the exit code is 3.
 - The picture is saved even if there's no schedule.
-- `--max-memory` goes by an estimate from the numbers of states, steps and moves. The job is read
-  first, so a huge job file, or very long names and labels, can take more. With `--interlocks`, the
-  estimate also allows for the longest table that the job could need, with its names and labels.
+- `--max-memory` goes by an estimate from the numbers of states, steps and moves, and the sizes of the
+  names and labels. The job is read first, which takes three times its file's size, or more if its lines
+  are short. With `--interlocks`, the estimate also allows for the longest table that the job could need,
+  with its names and labels.
 - The picture shows U+FFFE or U+FFFF in a head's name as U+FFFD, since XML forbids those two.

@@ -17,6 +17,9 @@ That prints the following, and then the chart. `--svg` also saves the chart as a
     Head    Step    X    Y  Stop at tick  Go at tick  Where
     router     8  300  400             8          20  during move 2 (line 7)
 
+Paths that cross many times can give a very long list of blocking moves. It can grow with the square of the
+laps, and name moves that need no change.
+
 The exit code is 0 for a schedule, 1 if there's none, 2 for a bad job or option, and 3 if output was
 lost. Pass `-` to read the job from standard input.
 
@@ -135,7 +138,9 @@ other would then be partway through a stroke, which it can neither pause nor saf
 A large chart is shrunk to fit the terminal, and the picture has every state. Paths of 10,000 steps each
 take about 6 seconds and 800 MB. A job that may need more than 4,000 MB is refused, unless you raise
 `--max-memory MB`. With `--interlocks`, it takes about half as long again, and the
-limit also counts the longest table that the job could need.
+limit also counts the longest table that the job could need. A job that isn't refused stays within the
+limit, however long its report. That leaves out the program's own code, which is under 1 MB, and reading a
+huge job file may take more.
 
 ## What's proved
 These hold on every run that gives an answer. The proofs begin with the job as it was read, and end before
@@ -186,7 +191,8 @@ out of range would be caught at run time, and stop it with a panic.
   listed in order. Tests try the other sets on small jobs, on a model machine that runs at any speed.
 - Refusing a bad option, a grid that's too large, or an `--svg` that would replace anything but a picture,
   and reporting lost output. test/svg.sh tries real links, streams and pipes.
-- That a job which isn't refused stays within `--max-memory`. Tests grow jobs of several shapes under a cap.
+- That a job which isn't refused stays within `--max-memory`. Tests grow jobs of several shapes under a cap,
+  with long names and labels too, and slow/memory.sh measures the built program.
 
 The search is also compared with a slow, separate model on thousands of random jobs, with joined moves and
 without. test/run.sh runs the built program on large grids, test/many_moves.sh times it on paths of very
