@@ -33,11 +33,11 @@ pub fn quickest_route(chart: Chart, from: State) -> List<State>? {
   route.reserve(Int(ticks))  // Growing would leave gaps that --max-memory doesn't count.
   for tick in 0..Int(ticks) {
     invariant route.size == tick + 1 and route[0] == from and route[tick] == state
-    invariant is_legal_route(chart.grid, route) and chart.grid.has(state)
+    invariant is_legal_route(chart.grid, route) and chart.grid.has(state)  // It's legal so far.
     invariant fewest_ticks(chart.grid, state) is some(left) and left == ticks - tick
 
     action = choices[state.first][state.second][Int(action)]
-    prove is_quickest(chart.grid, state, action)
+    prove is_quickest(chart.grid, state, action)  // So this tick is legal, and loses no time.
     state = state.after(action)
     route.push(state)
   }

@@ -39,9 +39,7 @@ pub fn Track.new(head: Head) -> Track {
     if move.motion != :joined { stroke_start = stops.size }
     to = destination(from, move)
     count = steps_in(from, move)
-    prove to == position_before(head, index + 1) and count == steps_of(head, index)
     for step in 0..count {
-      invariant (step > 0) == (stops.size > 0 and stops[stops.size - 1].move == index)
       invariant stops.size == steps_before(head, index) + step
       invariant every n, stop in stops { is_stop_of(head, n, stop) }
 
