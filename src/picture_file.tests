@@ -15,30 +15,10 @@ test "--svg saves a picture, whether or not there's a schedule" with scenarios {
   })
 }
 
-test "--svg never replaces the job, and says if it can't save" with scenarios {
+test "--svg says if it can't save" with scenarios {
   with_tool(() => {
-    expect run_command("crossing.job --svg ./crossing.job") == not_a_picture("./crossing.job")
-    expect read_file("crossing.job") == samples.crossing
     result = run_command("crossing.job --svg missing/out.svg")
     expect result.exit_code == 3 and result.stderr.contains("the picture wasn't saved")
-  })
-}
-
-test "--svg doesn't replace a job that comes by standard input" with scenarios {
-  with_tool(() => {
-    expect run_command("- --svg crossing.job", input: samples.crossing)
-      == not_a_picture("crossing.job")
-    expect read_file("crossing.job") == samples.crossing
-  })
-}
-
-test "--svg doesn't replace another job, or one that was edited on its way in" with scenarios {
-  with_tool(() => {
-    write_file("b.job", samples.head_on)
-    edited = samples.crossing.replace("clearance 10", "clearance 5")
-    expect run_command(each("--svg crossing.job b.job", "- --svg crossing.job"), input: edited)
-      == not_a_picture("crossing.job")
-    expect read_file("crossing.job") == samples.crossing
   })
 }
 
@@ -46,19 +26,29 @@ fn not_a_picture(name: Str) -> CommandResult {
   refusal("--svg won't replace {name}, which holds something other than a picture")
 }
 
-test "however a job arrives, --svg leaves its file alone, and replaces a picture" with scenarios {
+test "--svg spares a job and replaces a picture, whichever job is run and however" with scenarios {
   job = each(samples.crossing, samples.head_on, "\u{feff}{samples.one_lane}\r\n")
-  source = each("a.job", "./a.job", "jobs/../a.job", "-")
+  edited = job.replace("clearance 10", "clearance 5")
+  (source, text) = each(
+    ("a.job", job),
+    ("./a.job", job),
+    ("jobs/../a.job", job),
+    ("jobs/b.job", edited),
+    ("-", job),
+    ("-", edited),
+  )
   target = each("a.job", "./a.job", "jobs/../a.job")
+  command_line = each("{source} --svg {target}", "--svg {target} {source}")
   with_tool(() => {
     write_file("a.job", job)
-    write_file("jobs/b.job", job)
-    expect run_command("{source} --svg {target}", input: job) == not_a_picture(target)
+    write_file("jobs/b.job", edited)
+    expect run_command(command_line, input: text) == not_a_picture(target)
     expect read_file("a.job") == job
 
     for other in ["", "<svg></svg>"] {
       write_file("out.svg", other)
-      expect run_command("{source} --svg out.svg", input: job) == run_command("a.job")
+      expect run_command("{source} --svg out.svg", input: text)
+        == run_command(if text == job { "a.job" } else { "jobs/b.job" })
       expect read_file("out.svg") is some(picture) and picture.contains("steps taken")
     }
   })
