@@ -1,13 +1,11 @@
 // The command as a whole: what it prints for a job, and its exit codes. picture_file.tests has
 // what --svg may replace, and memory.tests has --max-memory.
 import server/scenarios { CommandResult, read_file, run_command, write_file }
-import ./command { refusal, with_tool }
+import ./command { check_golden, golden_file, refusal, with_tool }
 import ./model { Model, ticks_from }
 import ./samples
 
 const panel_job: [u8] = embed "../examples/panel.job"
-const interlock_cases = embed "golden/interlocks/"
-const stroke_cases = embed "golden/strokes/"
 
 test "prints the waiting points" with scenarios {
   with_tool(() => {
@@ -104,72 +102,61 @@ test "the example prints what README.md shows" with scenarios {
   })
 }
 
-fn case_file(name: Str) -> Text {
-  if name == "panel.job" { return panel_job.utf8_lossy() }
-  file = interlock_cases.first_where(each => each.0 == name)
-    else stroke_cases.first_where(each => each.0 == name)
-    else panic("the case has that file")
-  file.1.utf8_lossy()
+test "with --interlocks, the example prints its interlocks too" with scenarios {
+  with_tool(() => {
+    expect run_command("- --interlocks", input: panel_job)
+      == CommandResult { exit_code: 0, stdout: golden_file("interlocks/panel.out") }
+  })
 }
 
 test "--interlocks prints the schedule, its interlocks and its chart" with scenarios {
-  name = each("cross", "apart", "early", "follow", "turns", "panel")
-  with_tool(() => {
-    expect run_command("- --interlocks", input: case_file("{name}.job"))
-      == CommandResult { exit_code: 0, stdout: case_file("{name}.out") }
-  })
+  name = each("cross", "apart", "early", "follow", "turns")
+  check_golden("interlocks/{name}", "--interlocks")
 }
 
 test "a job that only the clock allows has no schedule with interlocks" with scenarios {
   with_tool(() => {
-    write_file("clock.job", case_file("clock.job"))
+    write_file("clock.job", golden_file("interlocks/clock.job"))
     expect run_command("clock.job")
-      == CommandResult { exit_code: 0, stdout: case_file("clock_without.out") }
+      == CommandResult { exit_code: 0, stdout: golden_file("interlocks/clock_without.out") }
     expect run_command("clock.job --interlocks --svg out.svg")
-      == CommandResult { exit_code: 1, stdout: case_file("clock.out") }
+      == CommandResult { exit_code: 1, stdout: golden_file("interlocks/clock.out") }
     expect read_file("out.svg") is some(picture)
       and picture.contains("no schedule exists with interlocks")
   })
 }
 
 test "no head waits within a stroke, and the report says which moves are joined" with scenarios {
-  (name, option, exit_code) = each(
+  (name, options, exit_code) = each(
     ("corner", "", 0),
     ("plain", "", 0),
     ("two", "", 0),
     ("empty", "", 0),
     ("again", "", 0),
-    ("spare", "", 0),
     ("stuck", "", 1),
-    ("locks", " --interlocks", 0),
+    ("locks", "--interlocks", 0),
   )
-  with_tool(() => {
-    write_file("{name}.job", case_file("{name}.job"))
-    expect run_command("{name}.job{option}")
-      == CommandResult { exit_code, stdout: case_file("{name}.out") }
-  })
+  check_golden("strokes/{name}", options, exit_code)
 }
 
 test "a joined move that has no stroke to carry on is refused" with scenarios {
   with_tool(() => {
-    expect run_command("-", input: case_file(each("loose.job", "first.job")))
+    expect run_command("-", input: golden_file(each("strokes/loose.job", "strokes/first.job")))
       == refusal("line 6: a joined move has to follow a continuous or joined move")
   })
 }
 
-test "a step just above the second head is refused, and one just below it counts" with scenarios {
-  (gluer, router) =
-    ("head gluer size 100 100 start 0 0\n", "head router size 100 100 start 900 300\n")
-  above = "clearance 50\nstep 100\n{gluer}move x to 400 continuous\nmove y to 400 joined\n"
+test "a step just above the second head is refused" with scenarios {
+  (name, line_number) = each(("above", 6), ("idle", 5))
   advice = "the first head has no move after this step: a head's own step goes below its head line"
   with_tool(() => {
-    expect run_command("-", input: "{above}step 50\n{router}move x to 100\n")
-      == refusal("line 6: {advice}")
-    idle = "clearance 50\nstep 100\n{gluer}step 25\nstep 100\n\n# The router works alone.\n"
-    expect run_command("-", input: "{idle}{router}move x to 100\n") == refusal("line 5: {advice}")
-    expect run_command("-", input: "{above}{router}step 50\nmove x to 100\n")
-      == CommandResult { exit_code: 0, stdout: case_file("below.out") }
+    expect run_command("-", input: golden_file("steps/{name}.job"))
+      == refusal("line {line_number}: {advice}")
   })
+}
+
+test "a step just below the second head counts, and other unused ones are allowed" with scenarios {
+  check_golden(each("steps/below", "steps/spare"))
 }
 
 test "with interlocks, a stroke is blocked by the move in which the heads meet" with scenarios {
