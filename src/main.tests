@@ -32,6 +32,12 @@ test "says when nobody waits" with scenarios {
   })
 }
 
+test "lists both heads' waits in order of time" with scenarios { check_golden("schedules/both") }
+
+test "shrinks the chart of a long job, and says by how much" with scenarios {
+  check_golden("schedules/long")
+}
+
 test "exits with 1 if there's no schedule, and names the blocking moves" with scenarios {
   with_tool(() => {
     result = run_command("-", input: samples.head_on)
@@ -58,6 +64,10 @@ test "says when the heads start or finish too close" with scenarios {
     expect run_command("-", input: job + "50\nmove y to 2").stdout
       .contains("\nThe heads are too close where they finish.\n")
   })
+}
+
+test "heads that start or finish too close get their blocking moves and a chart" with scenarios {
+  check_golden(each("blocked/start", "blocked/finish"), exit_code: 1)
 }
 
 test "the exit code, the report and both charts are all about the job that was read"
@@ -110,8 +120,12 @@ test "with --interlocks, the example prints its interlocks too" with scenarios {
 }
 
 test "--interlocks prints the schedule, its interlocks and its chart" with scenarios {
-  name = each("cross", "apart", "early", "follow", "turns")
+  name = each("cross", "apart", "early", "follow", "turns", "parked")
   check_golden("interlocks/{name}", "--interlocks")
+}
+
+test "a job from Windows, with decimals and a wide name, is printed in line" with scenarios {
+  check_golden("interlocks/windows", "--interlocks")
 }
 
 test "a job that only the clock allows has no schedule with interlocks" with scenarios {

@@ -2,7 +2,7 @@
 // built program.
 import tasks
 import server/scenarios { CommandResult, run_command }
-import ./command { refusal, with_tool }
+import ./command { check_golden, golden_file, refusal, with_tool }
 import ./main
 import ./samples { shuttle }
 
@@ -29,6 +29,19 @@ test "a job is refused for its labels only if they don't fit beside its grid" wi
           + "use larger steps, or raise --max-memory"
       )
   })
+}
+
+test "with --interlocks, the longest table that a job could need counts too" with scenarios {
+  with_tool(() => {
+    expect run_command("- --max-memory 2 --interlocks", input: golden_file("memory/fine.job"))
+      == refusal(
+        "a grid of 300 by 300 steps needs about 3 MB: use larger steps, or raise --max-memory"
+      )
+  })
+}
+
+test "an ordinary label fits beside a grid that's near the limit" with scenarios {
+  check_golden("memory/fine", "--max-memory 2")
 }
 
 const allowed_megabytes = 2
