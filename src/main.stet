@@ -12,7 +12,6 @@ import ./report
 import ./route { quickest_route }
 import ./svg_chart
 import ./text_chart
-import ./track { count_steps }
 
 // Schedules the pauses that keep two heads apart on one table.
 data Options {
@@ -97,17 +96,6 @@ fn save_picture(path: Path, job: Job, chart: Chart, route: List<State>?) {
   }
 }
 
-// The grid grows with the product of the paths, so a slip in a step's size could fill any machine.
-fn refuse_oversized_grid(job: Job, options: Options) {
-  (allowance, peak) = (memory.allowance(job, options.timing()), memory.peak(job, options.timing()))
-  bytes = max(allowance, peak)
-  if bytes <= options.max_memory * 1_000_000 { return }
-  (across, up) = (count_steps(job.first), count_steps(job.second))
-  extra = if peak > allowance { ", with the job's names and labels," } else { "" }
-  need = "a grid of {across} by {up} steps{extra} needs about {(bytes + 999_999) / 1_000_000} MB"
-  fail Failure { exit_code: bad_input, message: "{need}: use larger steps, or raise --max-memory" }
-}
-
 // Whether this is a quickest schedule for the job, or is none because the job has no schedule.
 spec fn is_answer_to(job: Job, options: Options, grid: Grid, answer: List<State>?) -> Bool {
   is_grid_of(job, grid)
@@ -145,7 +133,10 @@ fn run(options: Options) -> u8 {
 
   job = read_job(options)
   if options.svg is some(file) { refuse_to_destroy(file.path()) }
-  refuse_oversized_grid(job, options)
+  if memory.reason_to_refuse(job, options.timing(), options.max_memory) is some(message) {
+    fail Failure { exit_code: bad_input, message }
+  }
+
   chart = Chart.new(Grid.new(job, options.timing()))
   route = quickest_route(chart, start)
   print_in_pieces(add => {

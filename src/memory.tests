@@ -52,7 +52,7 @@ fn main_with_little_memory() -> u8 {
 }
 
 // Schedules and draws a job.
-fn run_within_allowance(heads: [Text], option: Str = "") -> CommandResult {
+fn run_within_limit(heads: [Text], option: Str = "") -> CommandResult {
   job = "clearance 10\nstep 100\n{heads.join("")}"
   result = run_command("- --svg /dev/null --max-memory {allowed_megabytes}{option}", input: job)
   expect result.stderr == "" or result.stderr.ends_with("raise --max-memory\n")
@@ -61,7 +61,7 @@ fn run_within_allowance(heads: [Text], option: Str = "") -> CommandResult {
 
 test "the picture of a checkered chart is drawn within --max-memory" with scenarios {
   scenarios.run(main_with_little_memory, autostart: false, () => {
-    expect run_within_allowance([shuttle(0, 100, 170), shuttle(300, 200, 170)]).exit_code == 1
+    expect run_within_limit([shuttle(0, 100, 170), shuttle(300, 200, 170)]).exit_code == 1
   })
 }
 
@@ -77,7 +77,7 @@ fn lapping_heads(laps: Int) -> List<Text> {
 
 test "the blocking moves of many laps are listed within --max-memory" with scenarios {
   scenarios.run(main_with_little_memory, autostart: false, () => {
-    expect run_within_allowance(lapping_heads(72), each("", " --interlocks")).exit_code == 1
+    expect run_within_limit(lapping_heads(72), each("", " --interlocks")).exit_code == 1
   })
 }
 
@@ -85,7 +85,7 @@ test "a long label that's in every blocking pair is printed within --max-memory"
   router = "head router size 50 50 start 0 0\nstep 1000\nmove x to 1000 \"{"m".repeat(1000)}\"\n"
   gluer = "head gluer size 50 50 start 500 0\n" + "move x to 600\nmove x to 500\n".repeat(1400)
   scenarios.run(main_with_little_memory, autostart: false, () => {
-    expect run_within_allowance([router, gluer], each("", " --interlocks")).exit_code == 1
+    expect run_within_limit([router, gluer], each("", " --interlocks")).exit_code == 1
   })
 }
 
@@ -153,7 +153,7 @@ test "a job of any shape is either refused, or stays within --max-memory" with s
     loop {
       (heads, expected) = growing_jobs(size)[shape]
       exit_code =
-        run_within_allowance(if is_swapped { heads.reversed() } else { heads }, option).exit_code
+        run_within_limit(if is_swapped { heads.reversed() } else { heads }, option).exit_code
       if exit_code == 2 and size > 100 { break }
       expect exit_code == expected
       size += size / 4
@@ -189,7 +189,7 @@ test "however long its names and labels, a job is refused or stays within --max-
       var job = copy heads
       job[side] = reworded(heads[side], wording, "&".repeat(length))
       if job.sum(head => head.size) > largest_job_bytes { break }
-      result = run_within_allowance(job, option)
+      result = run_within_limit(job, option)
       expect result.exit_code == expected or (result.exit_code == 2 and option != "")
       if result.stdout.size > allowed_megabytes * 1_000_000 { break }
     }
@@ -210,7 +210,7 @@ test "labels count toward --max-memory once the grid leaves no room for them" wi
         "head a size 1 1 start 0 0\nstep 1\nmove x to {across}\n{idle}",
         "head b size 1 1 start 0 500\nstep 1\nmove x to {up}\n",
       ]
-      exit_code = run_within_allowance(heads).exit_code
+      exit_code = run_within_limit(heads).exit_code
       if exit_code == 2 and size > 100 { break }
       expect exit_code == 0
       size += size / 10
