@@ -54,19 +54,6 @@ fn read_job(options: Options) -> Job {
   }
 }
 
-fn refuse_to_destroy(path: Path) {
-  is_free = picture_file.is_free(path) catch e {
-    fail Failure { exit_code: bad_input, message: "--svg can't tell what it would replace: {e}" }
-  }
-
-  if not is_free { fail would_destroy(path, bad_input) }
-}
-
-fn would_destroy(path: Path, exit_code: u8) -> Failure {
-  message = "--svg won't replace {path}, which holds something other than a picture"
-  Failure { exit_code, message }
-}
-
 // Prints what `fill` adds. Unlike `io.with_stdout`, it lets the caller choose the exit code if the
 // reader has gone.
 fn print_in_pieces(fill: fn(fn([u8]) fails io.Error) fails io.Error) {
@@ -81,19 +68,6 @@ fn print_in_pieces(fill: fn(fn([u8]) fails io.Error) fails io.Error) {
   )
 
   io.write_stdout(pending)
-}
-
-fn save_picture(path: Path, job: Job, chart: Chart, route: List<State>?) {
-  io.save_or_print(path, add => {
-    svg_chart.draw(job, chart, route, add)
-
-    // The file may have changed during the run, and this is the last chance to leave it alone.
-    if picture_file.has_report(path) or not picture_file.is_free(path) {
-      fail would_destroy(path, output_lost)
-    }
-  }) catch io.Error(e) {
-    fail Failure { exit_code: output_lost, message: "the picture wasn't saved: {e}" }
-  }
 }
 
 // Whether this is a quickest schedule for the job, or is none because the job has no schedule.
@@ -132,7 +106,12 @@ fn run(options: Options) -> u8 {
   }
 
   job = read_job(options)
-  if options.svg is some(file) { refuse_to_destroy(file.path()) }
+  if options.svg is some(file) {
+    picture_file.check(file.path()) catch e {
+      fail Failure { exit_code: bad_input, message: e.message }
+    }
+  }
+
   if memory.reason_to_refuse(job, options.timing(), options.max_memory) is some(message) {
     fail Failure { exit_code: bad_input, message }
   }
@@ -151,7 +130,12 @@ fn run(options: Options) -> u8 {
     fail Failure { exit_code: output_lost, message: "the output is incomplete: {e}" }
   }
 
-  if options.svg is some(file) { save_picture(file.path(), job, chart, route) }
+  if options.svg is some(file) {
+    picture_file.save(file.path(), add => svg_chart.draw(job, chart, route, add)) catch e {
+      fail Failure { exit_code: output_lost, message: e.message }
+    }
+  }
+
   if route is none { blocked } else { scheduled }
 }
 
