@@ -15,9 +15,10 @@ import ./geometry {
   Sweep, either_order, is_clear_anywhere, parts_are_clear, steady_heads_are_clear,
 }
 import ./grid {
-  is_clear_past_corner, is_clear_until_held, move_at, must_go_on, stretch, Action, Grid, Route,
-  State, advances_or_waits, clears_later_moves, keeps_clearance, start, tick_ends_clear,
+  Action, Grid, Route, State, advances_or_waits, clears_later_moves, keeps_clearance, start,
+  tick_ends_clear,
 }
+import ./runs { is_clear_past_corner, is_clear_until_held, move_at, must_go_on, stretch }
 import ./track { Track }
 
 // A move of each head, by index. One past a head's last move stands for where it's parked.

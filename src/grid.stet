@@ -1,12 +1,16 @@
 // The grid of joint positions, with the first head's progress across and the second's up, and the
 // rules for getting from one state to the next.
 import ./geometry {
-  Length, Point, Sweep, is_always_clear, is_clear_anywhere, lies_on, parts_are_clear, runs_join,
-  stay_clear, stay_clear_at_any_speed, steady_heads_are_clear, sweep_ends_clear,
+  Length, Sweep, is_always_clear, is_clear_anywhere, parts_are_clear, stay_clear,
+  stay_clear_at_any_speed, steady_heads_are_clear, sweep_ends_clear,
 }
-import ./job { Head, Job, Side }
+import ./job { Job, Side }
 import ./lookahead { Lookahead, looks_ahead }
-import ./track { Track, is_stroke, is_track_of, steps_before, stroke_goes_on, stroke_has_no_waits }
+import ./runs {
+  is_clear_past_corner, is_clear_until_held, run_splits_at_corner, runs_straight, stretch,
+  track_runs_straight,
+}
+import ./track { Track, is_stroke, is_track_of, steps_before, stroke_has_no_waits }
 
 pub type Grid {
   pub readonly clearance: Length,
@@ -122,11 +126,7 @@ fn Grid.stays_clear(self, from: State, to: State) -> Bool {
   claim result == keeps_clearance(self, from, to)
 
   if @timing == :interlocks { return @stays_clear_without_a_clock(from, to) }
-  stay_clear(
-    sweep(@first, from.first, to.first),
-    sweep(@second, from.second, to.second),
-    @clearance,
-  )
+  stay_clear(@first.sweep(from.first, to.first), @second.sweep(from.second, to.second), @clearance)
 }
 
 fn Grid.stays_clear_without_a_clock(self, from: State, to: State) -> Bool {
@@ -141,7 +141,7 @@ fn Grid.stays_clear_without_a_clock(self, from: State, to: State) -> Bool {
     )
   }
 
-  (a, b) = (sweep(@first, from.first, to.first), sweep(@second, from.second, to.second))
+  (a, b) = (@first.sweep(from.first, to.first), @second.sweep(from.second, to.second))
   proof steady_heads_are_clear(a, b, @clearance)
   if from.first == to.first or from.second == to.second {
     return stay_clear_at_any_speed(a, b, @clearance)
@@ -186,12 +186,6 @@ pub fn Grid.is_clear_past_corners(self, state: State, action: Action) -> Bool {
       and @second_ahead.is_clear(@second, state.second, state.first))
 }
 
-pub fn sweep(track: Track, from: Size, to: Size) -> Sweep {
-  require from < track.stops.size, to < track.stops.size
-
-  Sweep { outline: track.outline, from: track.stops[from].at, to: track.stops[to].at }
-}
-
 spec fn is_one_tick(from: State, to: State) -> Bool {
   0 <= to.first - from.first <= 1 and 0 <= to.second - from.second <= 1
 }
@@ -229,28 +223,6 @@ pub spec fn is_clear_without_a_clock(grid: Grid, from: State, to: State) -> Bool
         and is_clear_until_held(grid.second, from.second, a, grid.clearance)))
 }
 
-// A head sets off after `steps` steps. This says whether each step that it takes is clear of
-// `other`, until it next gets to where it may wait.
-pub spec fn is_clear_until_held(track: Track, steps: Int, other: Sweep, clearance: Int) -> Bool {
-  decreases track.stops.size - steps
-
-  is_clear_anywhere(stretch(track, steps, steps + 1), other, clearance)
-    and (not must_go_on(track, steps + 1)
-      or is_clear_until_held(track, steps + 1, other, clearance))
-}
-
-// The same, for just those steps that belong to later moves.
-pub spec fn is_clear_past_corner(track: Track, steps: Int, other: Sweep, clearance: Int) -> Bool {
-  decreases track.stops.size - steps
-
-  if not must_go_on(track, steps + 1) { return true }
-  if move_at(track, steps + 1) == move_at(track, steps) {
-    is_clear_past_corner(track, steps + 1, other, clearance)
-  } else {
-    is_clear_until_held(track, steps + 1, other, clearance)
-  }
-}
-
 // The part of the rule for stepping together that isn't about the moves that the heads are on.
 pub spec fn clears_later_moves(grid: Grid, from: State, to: State) -> Bool {
   a = stretch(grid.first, from.first, to.first)
@@ -260,26 +232,6 @@ pub spec fn clears_later_moves(grid: Grid, from: State, to: State) -> Bool {
     or from.second == to.second
     or (is_clear_past_corner(grid.first, from.first, b, grid.clearance)
       and is_clear_past_corner(grid.second, from.second, a, grid.clearance))
-}
-
-// The way from one stop to another.
-pub spec fn stretch(track: Track, from: Int, to: Int) -> Sweep {
-  Sweep { outline: track.outline, from: place(track, from), to: place(track, to) }
-}
-
-// A step, and then the rest of its move if the head can't be held after it.
-pub spec fn straight_run(track: Track, steps: Int) -> Sweep {
-  if must_go_on(track, steps + 1) and track.move_ends.get(move_at(track, steps)) is some(end) {
-    Sweep { ..stretch(track, steps, steps + 1), to: end }
-  } else {
-    stretch(track, steps, steps + 1)
-  }
-}
-
-spec fn place(track: Track, steps: Int) -> Point { (track.stops.get(steps) else track.stops[0]).at }
-
-pub spec fn move_at(track: Track, steps: Int) -> Int {
-  (track.stops.get(steps) else track.stops[0]).move
 }
 
 // A head takes exactly its next step, or else waits where it may.
@@ -335,59 +287,6 @@ pub proof fn no_stroke_is_paused(
 // Whether a head steps in every tick.
 pub spec fn never_idles(route: [State]) -> Bool {
   every tick in 1..route.size { route[tick - 1] != route[tick] }
-}
-
-pub spec fn may_wait(track: Track, steps: Int) -> Bool {
-  track.stops.get(steps) is some(stop) and stop.may_wait
-}
-
-pub spec fn must_go_on(track: Track, steps: Int) -> Bool {
-  track.stops.get(steps) is some(stop) and not stop.may_wait
-}
-
-// From any stop, a head goes straight along an axis to where it can next be held or its move ends.
-pub spec fn runs_straight(track: Track) -> Bool {
-  opaque
-  every steps in 0..track.stops.size - 1 { is_straight_from(track, steps) }
-}
-
-pub spec fn is_straight_from(track: Track, steps: Int) -> Bool {
-  run = straight_run(track, steps)
-  (run.from.x == run.to.x or run.from.y == run.to.y)
-    and lies_on(place(track, steps + 1), run)
-    and if move_at(track, steps + 1) != move_at(track, steps) {
-      place(track, steps + 1) == run.to
-    } else if must_go_on(track, steps + 1) {
-      straight_run(track, steps + 1).to == run.to
-    } else {
-      may_wait(track, steps)
-    }
-}
-
-pub proof fn track_runs_straight(head: Head, track: Track) {
-  require is_track_of(head, track)
-  claim runs_straight(track)
-
-  prove every steps in 0..track.stops.size - 1 { is_straight_from(track, steps) } by {
-    stroke_goes_on(head, track, steps)
-    if steps + 2 < track.stops.size { stroke_goes_on(head, track, steps + 1) }
-  }
-}
-
-// What a head has to do before it can be held is a straight run, and then any later moves.
-pub proof fn run_splits_at_corner(track: Track, steps: Int, other: Sweep, clearance: Int) {
-  require runs_straight(track), 0 <= steps < track.stops.size - 1
-  claim is_clear_until_held(track, steps, other, clearance)
-    == (is_clear_anywhere(straight_run(track, steps), other, clearance)
-      and is_clear_past_corner(track, steps, other, clearance))
-  decreases track.stops.size - steps
-
-  if not must_go_on(track, steps + 1) or move_at(track, steps + 1) != move_at(track, steps) {
-    return
-  }
-
-  run_splits_at_corner(track, steps + 1, other, clearance)
-  runs_join(straight_run(track, steps), place(track, steps + 1), other, clearance)
 }
 
 pub proof fn tick_ends_clear(grid: Grid, from: State, to: State) {

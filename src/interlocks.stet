@@ -11,12 +11,12 @@ import ./geometry {
   steady_heads_are_clear,
 }
 import ./grid {
-  Action, Grid, State, is_clear_without_a_clock, is_clear_until_held, is_legal_tick,
-  is_way_to_finish, keeps_clearance, may_wait, never_idles, run_splits_at_corner, start, stretch,
-  sweep, tick_ends_clear,
+  Action, Grid, State, is_clear_without_a_clock, is_legal_tick, is_way_to_finish, keeps_clearance,
+  never_idles, start, tick_ends_clear,
 }
 import ./job { Side }
 import ./route { quickest_route }
+import ./runs { is_clear_until_held, may_wait, run_splits_at_corner, stretch }
 import ./track { Track }
 
 // Once a head has taken `steps` steps, it's held until the other has finished `until` steps.
@@ -102,7 +102,7 @@ fn steps_to_clear(grid: Grid, side: Side, steps: Size, others: Size) -> Size {
   (track, other) = (grid.track(side), grid.track(side.other()))
   (run, ahead) = (track.straight_run(steps), grid.lookahead(side))
   for step in reverse 0..others {
-    is_clear = stay_clear_at_any_speed(run, sweep(other, step, step + 1), grid.clearance)
+    is_clear = stay_clear_at_any_speed(run, other.sweep(step, step + 1), grid.clearance)
       and ahead.is_clear(track, steps, step)
     proof run_splits_at_corner(track, steps, stretch(other, step, step + 1), grid.clearance)
     if not is_clear { return step + 1 }

@@ -2,9 +2,9 @@
 // ends, so interlocks have to know whether all the rest of it is clear of a step of the other head.
 // That's worked out once, from the end backward, or the time would go by the strokes' moves too.
 import ./geometry { Length, stay_clear_at_any_speed }
-import ./grid {
+import ./runs {
   is_clear_past_corner, is_clear_until_held, move_at, must_go_on, run_splits_at_corner,
-  runs_straight, stretch, sweep,
+  runs_straight, stretch,
 }
 import ./track { Track }
 
@@ -49,7 +49,7 @@ fn Lookahead.clear_steps(
   run = track.straight_run(steps)
   List.filled_by(other.step_count(), step => {
     proof run_splits_at_corner(track, steps, stretch(other, step, step + 1), clearance)
-    stay_clear_at_any_speed(run, sweep(other, step, step + 1), clearance)
+    stay_clear_at_any_speed(run, other.sweep(step, step + 1), clearance)
       and @is_clear(track, steps, step)
   })
 }

@@ -83,6 +83,12 @@ spec fn are_joined(head: Head, first: Int, last: Int) -> Bool {
 
 pub fn Track.step_count(self) -> Size { @stops.size - 1 }
 
+pub fn Track.sweep(self, from: Size, to: Size) -> Sweep {
+  require from < @stops.size, to < @stops.size
+
+  Sweep { outline: @outline, from: @stops[from].at, to: @stops[to].at }
+}
+
 // The step that a head takes after `steps` steps, and the rest of that step's move if the head
 // can't be held after it.
 pub fn Track.straight_run(self, steps: Size) -> Sweep {
