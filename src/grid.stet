@@ -7,7 +7,7 @@ import ./geometry {
   stay_clear_at_any_speed, steady_heads_are_clear, sweep_ends_clear,
 }
 import ./job { Job, Side }
-import ./lookahead { Lookahead, looks_ahead }
+import ./lookahead { Lookahead, Run, looks_ahead }
 import ./runs {
   is_clear_past_corner, is_clear_until_held, run_splits_at_corner, runs_straight, stretch,
   track_runs_straight,
@@ -64,14 +64,6 @@ pub fn Grid.new(job: Job, timing: Timing = :clock) -> Grid {
 
 pub fn Grid.track(self, side: Side) -> read Track {
   if side == :first { @first } else { @second }
-}
-
-pub fn Grid.lookahead(self, side: Side) -> read Lookahead {
-  claim if @timing == :interlocks {
-    looks_ahead(result, @track(side), @track(side.other()), @clearance)
-  }
-
-  if side == :first { @first_ahead } else { @second_ahead }
 }
 
 pub fn Grid.goal(self) -> State {
@@ -149,14 +141,25 @@ fn Grid.stays_clear_without_a_clock(self, from: State, to: State) -> Bool {
     return stay_clear_at_any_speed(a, b, @clearance)
   }
 
-  proof run_splits_at_corner(@first, from.first, b, @clearance)
-  proof run_splits_at_corner(@second, from.second, a, @clearance)
-
   // Either head may stall on its step, while the other runs on to where it can be held.
-  stay_clear_at_any_speed(@first.straight_run(from.first), b, @clearance)
-    and stay_clear_at_any_speed(@second.straight_run(from.second), a, @clearance)
-    and @first_ahead.is_clear(@first, from.first, from.second)
-    and @second_ahead.is_clear(@second, from.second, from.first)
+  @run(:first, from.first).is_clear_of(from.second)
+    and @run(:second, from.second).is_clear_of(from.first)
+}
+
+// The run of a head that sets off after `steps` steps. It's inline since it's made at every state.
+pub inline fn Grid.run(self, side: Side, steps: Size) -> Run {
+  proved require @timing == :interlocks
+
+  spec other = @track(side.other())
+  claim every step in 0..other.stops.size - 1 {
+    result.is_clear_of(step)
+      == is_clear_until_held(@track(side), steps, stretch(other, step, step + 1), @clearance)
+  }
+
+  match side {
+    :first => @first_ahead.run(@first, steps, @second, @clearance)
+    :second => @second_ahead.run(@second, steps, @first, @clearance)
+  }
 }
 
 // Whether the action keeps the part of the rule that's about the later moves of a stroke.
@@ -184,8 +187,8 @@ pub fn Grid.is_clear_past_corners(self, state: State, action: Action) -> Bool {
 
   @timing == :clock
     or action != :both
-    or (@first_ahead.is_clear(@first, state.first, state.second)
-      and @second_ahead.is_clear(@second, state.second, state.first))
+    or (@first_ahead.are_later_moves_clear(@first, state.first, state.second)
+      and @second_ahead.are_later_moves_clear(@second, state.second, state.first))
 }
 
 spec fn is_one_tick(from: State, to: State) -> Bool {

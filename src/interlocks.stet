@@ -7,8 +7,7 @@ part proofs/interlocks
 import ./blocking { Obstacles, can_finish, can_reach, is_obstacle, one_more_tick, start_is_reached }
 import ./chart { Chart, is_on, steps_left }
 import ./geometry {
-  Sweep, either_order, is_clear_anywhere, parts_are_clear, stay_clear_at_any_speed,
-  steady_heads_are_clear,
+  Sweep, either_order, is_clear_anywhere, parts_are_clear, steady_heads_are_clear,
 }
 import ./grid {
   Action, Grid, State, is_clear_without_a_clock, is_legal_tick, is_way_to_finish, keeps_clearance,
@@ -16,7 +15,7 @@ import ./grid {
 }
 import ./job { Side }
 import ./route { quickest_route }
-import ./runs { is_clear_until_held, may_wait, run_splits_at_corner, stretch }
+import ./runs { is_clear_until_held, may_wait, stretch }
 import ./track { Track }
 
 // Once a head has taken `steps` steps, it's held until the other has finished `until` steps.
@@ -99,13 +98,9 @@ fn steps_to_clear(grid: Grid, side: Side, steps: Size, others: Size) -> Size {
   claim result <= others
   claim every step in result..others { is_run_clear(grid, side, steps, step) }
 
-  (track, other) = (grid.track(side), grid.track(side.other()))
-  (run, ahead) = (track.straight_run(steps), grid.lookahead(side))
+  run = grid.run(side, steps)
   for step in reverse 0..others {
-    is_clear = stay_clear_at_any_speed(run, other.sweep(step, step + 1), grid.clearance)
-      and ahead.is_clear(track, steps, step)
-    proof run_splits_at_corner(track, steps, stretch(other, step, step + 1), grid.clearance)
-    if not is_clear { return step + 1 }
+    if not run.is_clear_of(step) { return step + 1 }
   }
 
   0

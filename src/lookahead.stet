@@ -1,7 +1,7 @@
 // Looks round the corners of a head's strokes. A head that's on a stroke can't be held until it
 // ends, so interlocks have to know whether all the rest of it is clear of a step of the other head.
 // That's worked out once, from the end backward, or the time would go by the strokes' moves too.
-import ./geometry { Length, stay_clear_at_any_speed }
+import ./geometry { Length, Sweep, stay_clear_at_any_speed }
 import ./runs {
   is_clear_past_corner, is_clear_until_held, move_at, must_go_on, run_splits_at_corner,
   runs_straight, stretch,
@@ -11,6 +11,11 @@ import ./track { Track }
 // is_clear_after[move][step] says whether the later moves of that move's stroke are clear of that
 // step of the other head. A move has an empty list unless its stroke goes on after it.
 pub type Lookahead { is_clear_after: List<List<Bool>> }
+
+// The way that a head goes from a stop to where it can next be held, which is one step and then any
+// rest of its stroke. It's `straight` to the end of that step's move, and `later` is that move's
+// list.
+pub type Run { straight: Sweep, later: [Bool], other: read Track, clearance: Length }
 
 // Heads that keep to a clock never have to look ahead.
 pub fn Lookahead.unused() -> Lookahead { Lookahead { is_clear_after: [] } }
@@ -46,23 +51,47 @@ fn Lookahead.clear_steps(
     is_clear == is_clear_until_held(track, steps, stretch(other, step, step + 1), clearance)
   }
 
-  run = track.straight_run(steps)
-  List.filled_by(other.step_count(), step => {
-    proof run_splits_at_corner(track, steps, stretch(other, step, step + 1), clearance)
-    stay_clear_at_any_speed(run, other.sweep(step, step + 1), clearance)
-      and @is_clear(track, steps, step)
-  })
+  run = @run(track, steps, other, clearance)
+  List.filled_by(other.step_count(), step => run.is_clear_of(step))
 }
 
-// A head sets off after `steps` steps. Returns whether the later moves that it's then bound to make
-// are clear of the other's `step`.
-pub fn Lookahead.is_clear(self, track: Track, steps: Size, step: Size) -> Bool {
-  if track.stops[steps + 1].may_wait { return true }
-  later = @is_clear_after[track.stops[steps].move]
+// The run of a head that sets off after `steps` steps. It's inline since it's made at every state.
+pub inline fn Lookahead.run(
+  self,
+  track: Track,
+  steps: Size,
+  other: Track,
+  clearance: Length,
+) -> Run {
+  require steps < track.step_count()
+  proved require runs_straight(track) and is_right_from(self, track, other, clearance, steps)
+  claim every step in 0..other.stops.size - 1 {
+    result.is_clear_of(step)
+      == is_clear_until_held(track, steps, stretch(other, step, step + 1), clearance)
+  } by {
+    run_splits_at_corner(track, steps, stretch(other, step, step + 1), clearance)
+  }
+
+  Run { straight: track.straight_run(steps), later: @later_moves(track, steps), other, clearance }
+}
+
+// Whether the whole run is clear of one of the other head's steps.
+pub inline fn Run.is_clear_of(self, step: Size) -> Bool {
+  stay_clear_at_any_speed(@straight, @other.sweep(step, step + 1), @clearance)
+    and (@later.is_empty() or @later[step])
+}
+
+// The same, for just those moves of a run that come after the one that the head is on.
+pub fn Lookahead.are_later_moves_clear(self, track: Track, steps: Size, step: Size) -> Bool {
+  later = @later_moves(track, steps)
   later.is_empty() or later[step]
 }
 
-// Whether `Lookahead.is_clear` gives the rule's answer, for any two steps.
+fn Lookahead.later_moves(self, track: Track, steps: Size) -> [Bool] {
+  if track.stops[steps + 1].may_wait { [] } else { @is_clear_after[track.stops[steps].move] }
+}
+
+// Whether `Lookahead.are_later_moves_clear` gives the rule's answer, for any two steps.
 pub spec fn looks_ahead(ahead: Lookahead, track: Track, other: Track, clearance: Int) -> Bool {
   opaque
   is_right_from(ahead, track, other, clearance, 0)
