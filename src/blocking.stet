@@ -10,13 +10,13 @@
 // no way through, since heads that interlocks could make safe can always take turns instead.
 part proofs/blocking
 
-import ./chart { fewest_ticks, is_on, no_route_is_quicker, steps_left }
+import ./chart { fewest_ticks, no_route_is_quicker }
 import ./geometry {
   Sweep, either_order, is_clear_anywhere, parts_are_clear, steady_heads_are_clear,
 }
 import ./grid {
-  Action, Grid, Route, State, advances_or_waits, clears_later_moves, keeps_clearance, start,
-  tick_ends_clear,
+  Action, Grid, Route, State, advances_or_waits, clears_later_moves, goal_of, is_on,
+  keeps_clearance, start, steps_left, tick_ends_clear,
 }
 import ./runs { is_clear_past_corner, is_clear_until_held, move_at, must_go_on, stretch }
 import ./track { Track }
@@ -355,10 +355,6 @@ spec fn leads_to(grid: Grid, obstacles: Obstacles, route: [State], end: State) -
 pub spec fn can_reach(grid: Grid, obstacles: Obstacles, state: State) -> Bool {
   opaque
   any route: Route { leads_to(grid, obstacles, route.states, state) }
-}
-
-spec fn goal_of(grid: Grid) -> State {
-  State { first: grid.first.stops.size - 1, second: grid.second.stops.size - 1 }
 }
 
 pub spec fn can_finish(grid: Grid, obstacles: Obstacles) -> Bool {

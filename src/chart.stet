@@ -2,7 +2,8 @@
 part proofs/chart
 
 import ./grid {
-  Action, Grid, Route, State, is_legal_route, is_legal_tick, is_way_to_finish, keeps_clearance,
+  Action, Grid, Route, State, is_legal_route, is_legal_tick, is_on, is_way_to_finish,
+  keeps_clearance, steps_left,
 }
 
 pub type Outlook =

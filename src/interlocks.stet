@@ -5,13 +5,14 @@
 part proofs/interlocks
 
 import ./blocking { Obstacles, can_finish, can_reach, is_obstacle, one_more_tick, start_is_reached }
-import ./chart { Chart, is_on, steps_left }
+import ./chart { Chart }
 import ./geometry {
   Sweep, either_order, is_clear_anywhere, parts_are_clear, steady_heads_are_clear,
 }
 import ./grid {
-  Action, Grid, State, is_clear_without_a_clock, is_legal_tick, is_way_to_finish, keeps_clearance,
-  never_idles, start, tick_ends_clear,
+  Action, Grid, State, heads_never_go_back, is_clear_without_a_clock, is_legal_tick, is_on,
+  is_way_to_finish, keeps_clearance, never_idles, own_steps, start, steps_at, steps_left,
+  tick_ends_clear,
 }
 import ./job { Side }
 import ./route { quickest_route }
@@ -62,7 +63,7 @@ fn interlocks_of(grid: Grid, route: [State], side: Side) -> List<Interlock> {
     invariant fit(grid, route, interlocks) and are_served(grid, route, interlocks, side, tick)
     invariant if interlocks.last() is some(latest) {
       latest.side == side
-        and latest.steps <= own_at(route, side, tick)
+        and latest.steps <= steps_at(route, side, tick)
         and is_on_time(route, side, latest.steps, ceiling)
     } else {
       ceiling == 0
@@ -239,10 +240,6 @@ pub proof fn no_interlocks_get_past(grid: Grid, interlocks: [Interlock], obstacl
 spec fn is_schedule(grid: Grid, route: [State]) -> Bool {
   opaque
   grid.timing == :interlocks and is_way_to_finish(grid, start, route) and never_idles(route)
-}
-
-spec fn own_steps(state: State, side: Side) -> Size {
-  if side == :first { state.first } else { state.second }
 }
 
 spec fn other_steps(state: State, side: Side) -> Size {

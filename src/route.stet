@@ -1,7 +1,9 @@
 // Finds the quickest way through the chart. Where several are as quick, it takes one with the
 // fewest waits, so that a head stops once for a while, and doesn't creep along behind the other.
-import ./chart { Chart, fewest_ticks, is_on, no_route_is_quicker }
-import ./grid { Action, Grid, State, is_legal_route, is_legal_tick, is_way_to_finish, never_idles }
+import ./chart { Chart, fewest_ticks, no_route_is_quicker }
+import ./grid {
+  Action, Grid, State, is_legal_route, is_legal_tick, is_on, is_way_to_finish, never_idles,
+}
 
 // Going on with a wait doesn't count as a new one, so what's best at a state depends on the action
 // that led to it. This has a value for each such action.

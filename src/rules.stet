@@ -8,6 +8,22 @@ pub spec fn is_grid_of(job: Job, grid: Grid) -> Bool {
     and is_track_of(job.second, grid.second)
 }
 
+pub spec fn is_on(grid: Grid, state: State) -> Bool {
+  state.first < grid.first.stops.size and state.second < grid.second.stops.size
+}
+
+pub spec fn goal_of(grid: Grid) -> State {
+  State { first: grid.first.stops.size - 1, second: grid.second.stops.size - 1 }
+}
+
+pub spec fn steps_left(grid: Grid, state: State) -> Int {
+  grid.first.stops.size - 1 - state.first + grid.second.stops.size - 1 - state.second
+}
+
+pub spec fn own_steps(state: State, side: Side) -> Size {
+  if side == :first { state.first } else { state.second }
+}
+
 pub spec fn keeps_clearance(grid: Grid, from: State, to: State) -> Bool {
   opaque
   (a, b) = (grid.first, grid.second)
@@ -66,10 +82,20 @@ pub spec fn is_legal_route(grid: Grid, route: [State]) -> Bool {
 }
 
 pub spec fn is_way_to_finish(grid: Grid, from: State, route: [State]) -> Bool {
-  is_legal_route(grid, route)
-    and route[0] == from
-    and route[route.size - 1].first == grid.first.stops.size - 1
-    and route[route.size - 1].second == grid.second.stops.size - 1
+  is_legal_route(grid, route) and route[0] == from and route[route.size - 1] == goal_of(grid)
+}
+
+// The steps that a head has taken by `tick`.
+pub spec fn steps_at(route: [State], side: Side, tick: Int) -> Int {
+  state = route.get(tick) else return 0
+  own_steps(state, side)
+}
+
+pub proof fn heads_never_go_back(grid: Grid, route: [State], earlier: Int, later: Int) {
+  require is_legal_route(grid, route), 0 <= earlier <= later < route.size
+  claim route[earlier].first <= route[later].first and route[earlier].second <= route[later].second
+
+  if earlier < later { heads_never_go_back(grid, route, earlier, later - 1) }
 }
 
 // On any route, a head steps in every tick from the first step of a stroke to its last.

@@ -1,5 +1,5 @@
 // Turns a route into the waiting points that an operator sets.
-import ./grid { Grid, State, is_way_to_finish, start }
+import ./grid { Grid, State, heads_never_go_back, is_way_to_finish, start, steps_at }
 import ./job { Side }
 
 // A head stops after `steps` steps, at tick `from`, and sets off again at tick `until`.
@@ -79,11 +79,6 @@ pub spec fn is_true_to(route: [State], wait: Wait) -> Bool {
   }
 }
 
-spec fn steps_at(route: [State], side: Side, tick: Int) -> Int {
-  state = route.get(tick) else return 0
-  if side == :first { state.first } else { state.second }
-}
-
 // The steps that a head has taken by `tick`, if it knows only the list. It goes on until it has
 // taken them all, except that at a listed step it stands until the listed tick.
 spec fn steps_by_list(waits: [Wait], side: Side, step_count: Int, tick: Int) -> Int {
@@ -108,13 +103,6 @@ pub proof fn list_replays_the_route(grid: Grid, route: List<State>, side: Side, 
   prove every wait in list_waits(route) {
     if wait.side == side and tick <= wait.from { steps_at(route, side, tick) <= wait.steps }
   } by {
-    heads_never_go_back(grid, route, side, tick, wait.from)
+    heads_never_go_back(grid, route, tick, wait.from)
   }
-}
-
-proof fn heads_never_go_back(grid: Grid, route: [State], side: Side, earlier: Int, later: Int) {
-  require is_way_to_finish(grid, start, route), 0 <= earlier <= later < route.size
-  claim steps_at(route, side, earlier) <= steps_at(route, side, later)
-
-  if earlier < later { heads_never_go_back(grid, route, side, earlier, later - 1) }
 }

@@ -1,10 +1,6 @@
 // The recurrences that the chart solves, and what they say about whole routes.
 part of chart
 
-pub spec fn is_on(grid: Grid, state: State) -> Bool {
-  state.first < grid.first.stops.size and state.second < grid.second.stops.size
-}
-
 spec fn has_shape(grid: Grid, columns: [List<Outlook>]) -> Bool {
   columns.size == grid.first.stops.size
     and every column in columns { column.size == grid.second.stops.size }
@@ -18,10 +14,6 @@ spec fn is_filled_from(grid: Grid, columns: [List<Outlook>], first: Int, second:
       describes(grid, state, columns[state.first][state.second])
     }
   }
-}
-
-pub spec fn steps_left(grid: Grid, state: State) -> Int {
-  grid.first.stops.size - 1 - state.first + grid.second.stops.size - 1 - state.second
 }
 
 pub spec fn fewest_ticks(grid: Grid, state: State) -> Int? {

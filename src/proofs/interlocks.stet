@@ -1,25 +1,20 @@
 // Why the interlocks that are found for a route are safe, and hold the heads to it.
 part of interlocks
 
-spec fn own_at(route: [State], side: Side, tick: Int) -> Int {
-  state = route.get(tick) else return 0
-  own_steps(state, side)
-}
-
 spec fn others_at(route: [State], side: Side, tick: Int) -> Int {
   state = route.get(tick) else return 0
   other_steps(state, side)
 }
 
 spec fn steps_in(route: [State], side: Side, tick: Int) -> Bool {
-  own_at(route, side, tick + 1) != own_at(route, side, tick)
+  steps_at(route, side, tick + 1) != steps_at(route, side, tick)
 }
 
 // Whether the other head has taken `until` steps, whenever the route has this one go past `steps`.
 spec fn is_on_time(route: [State], side: Side, steps: Int, until: Int) -> Bool {
   opaque
   every tick in 0..route.size - 1 {
-    own_at(route, side, tick + 1) <= steps or until <= others_at(route, side, tick)
+    steps_at(route, side, tick + 1) <= steps or until <= others_at(route, side, tick)
   }
 }
 
@@ -61,7 +56,7 @@ spec fn is_served(
   tick: Int,
 ) -> Bool {
   opaque
-  (steps, done) = (own_at(route, side, tick), others_at(route, side, tick))
+  (steps, done) = (steps_at(route, side, tick), others_at(route, side, tick))
   if not steps_in(route, side, tick) or not may_wait(own_track(grid, side), steps) { return true }
   (every step in 0..done { is_guarded(grid, interlocks, side, steps, step) })
     and (tick == 0
@@ -117,27 +112,19 @@ proof fn one_tick(grid: Grid, route: [State], tick: Int) {
   claim is_clear_without_a_clock(grid, route[tick], route[tick + 1])
 }
 
-proof fn heads_only_advance(grid: Grid, route: [State], earlier: Int, later: Int) {
-  require is_schedule(grid, route), 0 <= earlier <= later < route.size
-  claim route[earlier].first <= route[later].first and route[earlier].second <= route[later].second
-
-  if earlier == later { return }
-  heads_only_advance(grid, route, earlier, later - 1)
-}
-
 proof fn setting_off_is_on_time(grid: Grid, route: [State], side: Side, now: Int) {
   require is_schedule(grid, route), 0 <= now < route.size
-  claim is_on_time(route, side, own_at(route, side, now), others_at(route, side, now))
+  claim is_on_time(route, side, steps_at(route, side, now), others_at(route, side, now))
 
   prove every tick in 0..route.size - 1 {
-    own_at(route, side, tick + 1) <= own_at(route, side, now)
+    steps_at(route, side, tick + 1) <= steps_at(route, side, now)
       or others_at(route, side, now) <= others_at(route, side, tick)
   } by {
     // Every tick is either over by now, or still to come.
     if tick < now {
-      heads_only_advance(grid, route, tick + 1, now)
+      heads_never_go_back(grid, route, tick + 1, now)
     } else {
-      heads_only_advance(grid, route, now, tick)
+      heads_never_go_back(grid, route, now, tick)
     }
   }
 }
@@ -163,7 +150,7 @@ proof fn every_step_is_guarded(
     steps_in(route, side, tick),
     0 <= step < others_at(route, side, tick)
 
-  spec steps = own_at(route, side, tick)
+  spec steps = steps_at(route, side, tick)
   claim is_guarded(grid, interlocks, side, steps, step)
 
   spec track = own_track(grid, side)
@@ -186,14 +173,14 @@ proof fn leader_is_clear(
 ) {
   require is_plan(grid, route, interlocks)
   require 0 <= tick < route.size - 1, is_possible(grid, now), obeys(interlocks, now)
-  require own_steps(now.begun, side) == own_at(route, side, tick + 1), steps_in(route, side, tick)
+  require own_steps(now.begun, side) == steps_at(route, side, tick + 1), steps_in(route, side, tick)
   require other_steps(now.begun, side) <= others_at(route, side, tick + 1)
   claim is_clear_when(grid, now)
 
   one_tick(grid, route, tick)
   spec track = own_track(grid, side)
   spec other = other_track(grid, side)
-  spec steps = own_at(route, side, tick)
+  spec steps = steps_at(route, side, tick)
   spec step = other_steps(now.done, side)
   spec mine = stretch(track, own_steps(now.done, side), own_steps(now.begun, side))
   spec theirs = stretch(other, step, other_steps(now.begun, side))
@@ -257,7 +244,7 @@ proof fn leaver_is_free(
   state: State,
 ) {
   require fit(grid, route, interlocks), 0 <= tick < route.size - 1
-  require own_steps(state, side) < own_at(route, side, tick + 1),
+  require own_steps(state, side) < steps_at(route, side, tick + 1),
     other_steps(state, side) >= others_at(route, side, tick)
   claim not is_held(interlocks, state, side)
 }
@@ -304,7 +291,7 @@ proof fn wait_is_an_interlock(
   require is_plan(grid, route, interlocks), 0 <= tick < route.size - 1
   require not steps_in(route, side, tick), not is_finished(grid, route[tick], side)
 
-  spec steps = own_at(route, side, tick)
+  spec steps = steps_at(route, side, tick)
   claim has_hold(interlocks, side, steps, steps, others_at(route, side, tick) + 1)
 
   decreases route.size - tick
