@@ -322,19 +322,22 @@ pub spec fn listed(grid: Grid, blame: Blame) -> SpecSet<Conflict> {
 // pass through each other.
 pub spec type Obstacles = all | only(SpecSet<Conflict>)
 
+// The moves that the heads are on at a state.
+spec fn pair_at(grid: Grid, state: State) -> Conflict {
+  Conflict {
+    first_move: move_at(grid.first, state.first),
+    second_move: move_at(grid.second, state.second),
+  }
+}
+
 spec fn is_in(grid: Grid, moves: Conflict, state: State) -> Bool {
-  is_on(grid, state)
-    and grid.first.stops[state.first].move == moves.first_move
-    and grid.second.stops[state.second].move == moves.second_move
+  is_on(grid, state) and pair_at(grid, state) == moves
 }
 
 // Whether the clearance matters in a tick that begins at this state.
 pub spec fn is_obstacle(grid: Grid, obstacles: Obstacles, state: State) -> Bool {
   :only(conflicts) = obstacles else return true
-  is_on(grid, state) and conflicts.has(Conflict {
-    first_move: grid.first.stops[state.first].move,
-    second_move: grid.second.stops[state.second].move,
-  })
+  is_on(grid, state) and conflicts.has(pair_at(grid, state))
 }
 
 pub spec fn is_open_tick(grid: Grid, obstacles: Obstacles, from: State, to: State) -> Bool {

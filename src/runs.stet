@@ -7,7 +7,7 @@ import ./track { Track, is_track_of, stroke_goes_on }
 
 spec fn place(track: Track, steps: Int) -> Point { (track.stops.get(steps) else track.stops[0]).at }
 
-pub spec fn move_at(track: Track, steps: Int) -> Int {
+pub spec fn move_at(track: Track, steps: Int) -> Size {
   (track.stops.get(steps) else track.stops[0]).move
 }
 

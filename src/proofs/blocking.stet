@@ -14,14 +14,6 @@ spec fn are_needed(grid: Grid, blamed: [Conflict], obstacles: Obstacles) -> Bool
   every conflict in blamed { is_needed(grid, obstacles, conflict) }
 }
 
-spec fn pair_at(grid: Grid, state: State) -> Conflict {
-  if not is_on(grid, state) { return Conflict { first_move: 0, second_move: 0 } }
-  Conflict {
-    first_move: grid.first.stops[state.first].move,
-    second_move: grid.second.stops[state.second].move,
-  }
-}
-
 spec fn all_pairs(grid: Grid) -> SpecSet<Conflict> {
   opaque
 
