@@ -24,14 +24,17 @@ import ./track { Track }
 // A move of each head, by index. One past a head's last move stands for where it's parked.
 pub data Conflict { first_move: Size, second_move: Size }
 
-// A set of conflicts. Half of a grid's pairs of moves can be in it, so it has just a byte for each.
+// The pairs of moves that are to blame. Half of all pairs can be, so each takes just a byte.
 // marks[move][steps] is for that move of the first head, and the second's move after those steps.
-// A move that's in no conflict has an empty list.
+//
+// It goes by the first head's moves, since they're listed a move at a time, and one that isn't
+// blamed has an empty list. It goes by the second's steps so as never to outgrow the grid, which it
+// could by that head's moves, since any number of those may take no steps.
 pub type Blame { marks: List<List<Bool>> }
 
 fn Blame.new(grid: Grid) -> Blame {
   claim has_room(grid, result)
-    and every conflict: Conflict { not is_listed(grid, result, conflict) }
+    and every conflict: Conflict { not is_blamed(grid, result, conflict) }
 
   Blame { marks: List.filled(grid.first.stops[grid.first.step_count()].move + 1, List<Bool>()) }
 }
@@ -41,8 +44,8 @@ fn Blame.add(edit self, grid: Grid, state: State) {
   proved require is_on(grid, state) and has_room(grid, self)
   claim has_room(grid, self)
   claim every conflict: Conflict {
-    is_listed(grid, self, conflict)
-      == (is_listed(grid, old self, conflict) or conflict == pair_at(grid, state))
+    is_blamed(grid, self, conflict)
+      == (is_blamed(grid, old self, conflict) or conflict == pair_at(grid, state))
   }
 
   edit marks = @marks[grid.first.stops[state.first].move]
@@ -53,7 +56,7 @@ fn Blame.add(edit self, grid: Grid, state: State) {
 // Returns the conflicts that one of the first head's moves is in, in the order of the second's.
 pub fn Blame.conflicts_of(self, grid: Grid, first_move: Size) -> List<Conflict> {
   claim every conflict: Conflict {
-    result.has(conflict) == (conflict.first_move == first_move and is_listed(grid, self, conflict))
+    result.has(conflict) == (conflict.first_move == first_move and is_blamed(grid, self, conflict))
   }
 
   marks = @marks.get(first_move) else return []
@@ -87,29 +90,29 @@ pub fn blocking_moves(grid: Grid) -> Blame {
   claim terminates
   claim never panics
   claim every conflict: Conflict {
-    is_listed(grid, result, conflict) == listed(grid, result).has(conflict)
+    is_blamed(grid, result, conflict) == blamed_pairs(grid, result).has(conflict)
   }
 
-  claim not listed(grid, result).is_empty()
-  claim not can_finish(grid, :only(listed(grid, result)))
+  claim not blamed_pairs(grid, result).is_empty()
+  claim not can_finish(grid, :only(blamed_pairs(grid, result)))
   claim every left_out: Conflict {
-    if is_listed(grid, result, left_out) {
-      can_finish(grid, :only(listed(grid, result).without(left_out)))
+    if is_blamed(grid, result, left_out) {
+      can_finish(grid, :only(blamed_pairs(grid, result).without(left_out)))
     }
   }
 
   // No pair of moves is blamed unless the heads really do come too close during them.
   claim every conflict: Conflict {
-    if is_listed(grid, result, conflict) { is_real(grid, conflict) }
+    if is_blamed(grid, result, conflict) { is_real(grid, conflict) }
   } by {
-    only_real_conflicts_matter(grid, listed(grid, result), conflict)
+    only_real_conflicts_matter(grid, blamed_pairs(grid, result), conflict)
   }
 
   // That's so of those very moves, and not just of a stroke that one of them is part of.
   claim every conflict: Conflict {
-    if is_listed(grid, result, conflict) { can_meet(grid, conflict) }
+    if is_blamed(grid, result, conflict) { can_meet(grid, conflict) }
   } by {
-    only_real_conflicts_matter(grid, listed(grid, result), conflict)
+    only_real_conflicts_matter(grid, blamed_pairs(grid, result), conflict)
     real_conflicts_meet(grid, conflict)
   }
 
@@ -122,13 +125,12 @@ pub fn blocking_moves(grid: Grid) -> Blame {
 
   var regions = mark_start_side(grid), right = grid.first.stops.size
   spec var standing = all_pairs(grid)
-  spec var blamed = List<Conflict>()
   while right > 0 {
     decreases right
     invariant is_boundary(grid.first, right) and has_start_side(grid, regions)
     invariant is_settled(grid, regions, :only(standing), right, right, 0)
-    invariant is_blamed_so_far(grid, blamed, standing, right, right, 0)
-    invariant holds(grid, blame, blamed)
+    invariant is_blamed_so_far(grid, blamed_pairs(grid, blame), standing, right, right, 0)
+    invariant is_blame_for(grid, blame)
 
     left = start_of_move(grid.first, right - 1)
     var top = grid.second.stops.size
@@ -136,19 +138,18 @@ pub fn blocking_moves(grid: Grid) -> Blame {
       decreases top
       invariant is_boundary(grid.second, top) and has_start_side(grid, regions)
       invariant is_settled(grid, regions, :only(standing), left, right, top)
-      invariant is_blamed_so_far(grid, blamed, standing, left, right, top)
-      invariant holds(grid, blame, blamed)
+      invariant is_blamed_so_far(grid, blamed_pairs(grid, blame), standing, left, right, top)
+      invariant is_blame_for(grid, blame)
 
       block = Block { left, right, bottom: start_of_move(grid.second, top - 1), top }
       corner = State { first: left, second: block.bottom }
       spec conflict = pair_at(grid, corner)
       prove is_block_of(grid, block, conflict)
       if try_lifting(grid, block, edit regions, proof_only(standing)) {
-        proof lifted_one_more(grid, blamed, standing, block, conflict)
+        proof lifted_one_more(grid, blamed_pairs(grid, blame), standing, block, conflict)
         spec standing = standing.without(conflict)
       } else {
-        proof blamed_one_more(grid, blamed, standing, block, conflict)
-        spec blamed = blamed + [conflict]
+        proof blamed_one_more(grid, blamed_pairs(grid, blame), standing, block, conflict)
         blame.add(grid, corner)
       }
 
@@ -158,8 +159,9 @@ pub fn blocking_moves(grid: Grid) -> Blame {
     right = left
   }
 
-  proof start_side_is_cut_off(grid, regions, :only(listed(grid, blame)))
-  proof still_needed(grid, blamed, :only(standing), :only(listed(grid, blame)))
+  spec blamed = blamed_pairs(grid, blame)
+  proof start_side_is_cut_off(grid, regions, :only(blamed))
+  proof still_needed(grid, blamed, :only(standing), :only(blamed))
   blame
 }
 
@@ -308,14 +310,15 @@ fn leads_to_goal_side(grid: Grid, regions: [List<Region>], state: State, is_lift
 
 // The rest of this file says what it means for some conflicts to block a job, apart from the code.
 
-pub spec fn is_listed(grid: Grid, blame: Blame, conflict: Conflict) -> Bool {
+pub spec fn is_blamed(grid: Grid, blame: Blame, conflict: Conflict) -> Bool {
   blame.marks.get(conflict.first_move) is some(marks) and any steps in 0..marks.size {
     marks[steps] and move_at(grid.second, steps) == conflict.second_move
   }
 }
 
-pub spec fn listed(grid: Grid, blame: Blame) -> SpecSet<Conflict> {
-  all_pairs(grid).filter(conflict => is_listed(grid, blame, conflict))
+// The same, as the set that `Obstacles` takes.
+pub spec fn blamed_pairs(grid: Grid, blame: Blame) -> SpecSet<Conflict> {
+  all_pairs(grid).filter(conflict => is_blamed(grid, blame, conflict))
 }
 
 // The pairs of moves in which the heads have to keep their clearance. In any other pair, they may

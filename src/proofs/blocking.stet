@@ -10,8 +10,10 @@ spec fn is_needed(grid: Grid, obstacles: Obstacles, conflict: Conflict) -> Bool 
   can_finish(grid, lifting(obstacles, conflict))
 }
 
-spec fn are_needed(grid: Grid, blamed: [Conflict], obstacles: Obstacles) -> Bool {
-  every conflict in blamed { is_needed(grid, obstacles, conflict) }
+spec fn are_needed(grid: Grid, blamed: SpecSet<Conflict>, obstacles: Obstacles) -> Bool {
+  every conflict: Conflict {
+    if blamed.has(conflict) { is_needed(grid, obstacles, conflict) }
+  }
 }
 
 spec fn all_pairs(grid: Grid) -> SpecSet<Conflict> {
@@ -31,10 +33,10 @@ spec fn has_room(grid: Grid, blame: Blame) -> Bool {
   every stop in grid.first.stops { stop.move < blame.marks.size }
 }
 
-spec fn holds(grid: Grid, blame: Blame, blamed: [Conflict]) -> Bool {
-  has_room(grid, blame)
-    and (every conflict in blamed { all_pairs(grid).has(conflict) })
-    and every conflict: Conflict { is_listed(grid, blame, conflict) == blamed.has(conflict) }
+spec fn is_blame_for(grid: Grid, blame: Blame) -> Bool {
+  has_room(grid, blame) and every conflict: Conflict {
+    if is_blamed(grid, blame, conflict) { all_pairs(grid).has(conflict) }
+  }
 }
 
 // Whether no move has stops both below `n` and from `n` up.
@@ -175,14 +177,14 @@ spec fn is_settled_from(
 // The pairs that still stand are those that were blamed, and those that are still to be tried.
 spec fn is_blamed_so_far(
   grid: Grid,
-  blamed: [Conflict],
+  blamed: SpecSet<Conflict>,
   standing: SpecSet<Conflict>,
   left: Int,
   right: Int,
   row: Int,
 ) -> Bool {
   are_needed(grid, blamed, :only(standing))
-    and (every conflict in blamed { standing.has(conflict) })
+    and includes(:only(standing), :only(blamed))
     and every state: State {
       if is_on(grid, state) {
         if is_passed(state, left, right, row) {
@@ -228,18 +230,20 @@ proof fn fewer_obstacles(grid: Grid, more: Obstacles, fewer: Obstacles, state: S
   claim if can_reach(grid, more, state) { can_reach(grid, fewer, state) }
 }
 
-proof fn still_needed(grid: Grid, blamed: [Conflict], more: Obstacles, fewer: Obstacles) {
+proof fn still_needed(grid: Grid, blamed: SpecSet<Conflict>, more: Obstacles, fewer: Obstacles) {
   require includes(more, fewer), are_needed(grid, blamed, more), more is :only(_)
   claim are_needed(grid, blamed, fewer)
 
-  prove every conflict in blamed { is_needed(grid, fewer, conflict) } by {
+  prove every conflict: Conflict {
+    if blamed.has(conflict) { is_needed(grid, fewer, conflict) }
+  } by {
     fewer_obstacles(grid, lifting(more, conflict), lifting(fewer, conflict), goal_of(grid))
   }
 }
 
 proof fn lifted_one_more(
   grid: Grid,
-  blamed: [Conflict],
+  blamed: SpecSet<Conflict>,
   standing: SpecSet<Conflict>,
   block: Block,
   conflict: Conflict,
@@ -262,14 +266,21 @@ proof fn lifted_one_more(
 
 proof fn blamed_one_more(
   grid: Grid,
-  blamed: [Conflict],
+  blamed: SpecSet<Conflict>,
   standing: SpecSet<Conflict>,
   block: Block,
   conflict: Conflict,
 ) {
   require is_block_of(grid, block, conflict), is_needed(grid, :only(standing), conflict)
   require is_blamed_so_far(grid, blamed, standing, block.left, block.right, block.top)
-  claim is_blamed_so_far(grid, blamed + [conflict], standing, block.left, block.right, block.bottom)
+  claim is_blamed_so_far(
+    grid,
+    blamed.with_key(conflict),
+    standing,
+    block.left,
+    block.right,
+    block.bottom,
+  )
 
   prove pair_at(grid, State { first: block.left, second: block.bottom }) == conflict
 }
