@@ -2,7 +2,7 @@
 import markup
 import ./chart { Chart }
 import ./grid { State }
-import ./job { Head, Job }
+import ./job { Head, Job, Side }
 import ./marks { Mark, mark_for, marks_in_legend }
 import ./track { Track }
 import ./waits { list_waits }
@@ -35,7 +35,7 @@ pub fn draw<E>(job: Job, chart: Chart, route: List<State>?, add: fn([u8]) fails 
     <svg xmlns="http://www.w3.org/2000/svg" width="{width}" height="{height}" viewBox="0 0 {width} {height}" font-family="sans-serif" font-size="13">
     <rect width="{width}" height="{height}" fill="white"/>
     <g transform="translate({margin} {margin})">
-    <text x="0" y="-28" font-size="18">
+
     """
   closing: Html = """
     <rect width="{plot_size}" height="{plot_size}" fill="none" stroke="#334155"/>
@@ -47,32 +47,32 @@ pub fn draw<E>(job: Job, chart: Chart, route: List<State>?, add: fn([u8]) fails 
     """
 
   add(opening.text())
-  add_name(job.first, add)
-  add(" and ")
-  add_name(job.second, add)
-  add(": {outcome}</text>\n")
+  add_text(
+    `x="0" y="-28" font-size="18"`,
+    [job.first.name, " and ", job.second.name, ": ", outcome],
+    add,
+  )
+  add("\n")
   draw_regions(chart, add)
   add("\n")
-  add_axis(axis_across(job.first, grid.first), job.first, add)
-  add_axis(axis_up(job.second, grid.second), job.second, add)
+  for side in Side.all { draw_axis(side, job.head(side), grid.track(side), add) }
   add(closing.text())
 }
 
-// Escapes a piece at a time, since a name may be of any length.
-fn add_name<E>(head: Head, add: fn([u8]) fails E) {
-  var rest = head.name[..]
-  while not rest.is_empty() {
-    piece = rest.first_bytes(piece_bytes)
-    add(as_xml("{piece}"))
-    rest = rest[piece.size..]
+// Adds a whole text element. Its words are escaped a piece at a time, since a name may be of any
+// length. Its attributes aren't escaped, so they mustn't hold anything from the job.
+fn add_text<E>(attributes: Str, words: [Str], add: fn([u8]) fails E) {
+  add("<text {attributes}>")
+  for part in words {
+    var rest = part
+    while not rest.is_empty() {
+      piece = rest.first_bytes(piece_bytes)
+      add(as_xml("{piece}"))
+      rest = rest[piece.size..]
+    }
   }
-}
 
-// `axis` ends with the opening tag of its title.
-fn add_axis<E>(axis: Html, head: Head, add: fn([u8]) fails E) {
-  add(axis.text())
-  add_name(head, add)
-  add(": steps taken, and the move that begins there</text>\n")
+  add("</text>")
 }
 
 // A name may hold these two characters, but XML forbids them even if they're escaped.
@@ -157,38 +157,50 @@ fn move_label(head: Head, track: Track, step: Int) -> Text {
   if index < head.moves.size { "m{index + 1}" } else { "end" }
 }
 
-fn axis_across(head: Head, track: Track) -> Html {
-  var parts = List<Html>()
+// The first head's axis goes across, and the second's goes up.
+fn draw_axis<E>(side: Side, head: Head, track: Track, add: fn([u8]) fails E) {
   for step in labeled_steps(track) {
-    x = x_of(track, step)
-    parts.push("""
-      <line x1="{x}" y1="0" x2="{x}" y2="{plot_size + 5}" stroke="#334155" stroke-opacity="0.25"/>
-      <text x="{x}" y="{plot_size + 19}" text-anchor="middle">{step}</text>
-      <text x="{x}" y="{plot_size + 34}" text-anchor="middle" fill="#64748b">{move_label(head, track, step)}</text>
-      """)
+    place = label_place(side, track, step)
+    add("<line {place.line} stroke=\"#334155\" stroke-opacity=\"0.25\"/>\n")
+    add_text(place.steps, ["{step}"], add)
+    add("\n")
+    add_text("{place.move} fill=\"#64748b\"", [move_label(head, track, step)], add)
   }
 
-  """
-    {parts}
-    <text x="{plot_size / 2}" y="{plot_size + 56}" text-anchor="middle">
-    """
+  add("\n")
+  add_text(title_place(side), [head.name, ": steps taken, and the move that begins there"], add)
+  add("\n")
 }
 
-fn axis_up(head: Head, track: Track) -> Html {
-  var parts = List<Html>()
-  for step in labeled_steps(track) {
-    y = y_of(track, step)
-    parts.push("""
-      <line x1="-5" y1="{y}" x2="{plot_size}" y2="{y}" stroke="#334155" stroke-opacity="0.25"/>
-      <text x="-9" y="{y}" dy="-2" text-anchor="end">{step}</text>
-      <text x="-9" y="{y}" dy="12" text-anchor="end" fill="#64748b">{move_label(head, track, step)}</text>
-      """)
-  }
+// The attributes that place a label's grid line, its number of steps and its move.
+type LabelPlace { line: Text, steps: Text, move: Text }
 
-  """
-    {parts}
-    <text transform="translate(-54 {plot_size / 2}) rotate(-90)" text-anchor="middle">
-    """
+fn label_place(side: Side, track: Track, step: Int) -> LabelPlace {
+  match side {
+    :first => {
+      x = x_of(track, step)
+      LabelPlace {
+        line: "x1=\"{x}\" y1=\"0\" x2=\"{x}\" y2=\"{plot_size + 5}\"",
+        steps: "x=\"{x}\" y=\"{plot_size + 19}\" text-anchor=\"middle\"",
+        move: "x=\"{x}\" y=\"{plot_size + 34}\" text-anchor=\"middle\"",
+      }
+    }
+    :second => {
+      y = y_of(track, step)
+      LabelPlace {
+        line: "x1=\"-5\" y1=\"{y}\" x2=\"{plot_size}\" y2=\"{y}\"",
+        steps: "x=\"-9\" y=\"{y}\" dy=\"-2\" text-anchor=\"end\"",
+        move: "x=\"-9\" y=\"{y}\" dy=\"12\" text-anchor=\"end\"",
+      }
+    }
+  }
+}
+
+fn title_place(side: Side) -> Text {
+  match side {
+    :first => "x=\"{plot_size / 2}\" y=\"{plot_size + 56}\" text-anchor=\"middle\""
+    :second => "transform=\"translate(-54 {plot_size / 2}) rotate(-90)\" text-anchor=\"middle\""
+  }
 }
 
 fn route_line(chart: Chart, route: [State]) -> Html {
