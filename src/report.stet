@@ -9,6 +9,9 @@ import ./job { Head, Job, Side, in_millimeters }
 import ./track { Track }
 import ./waits { Wait, list_waits }
 
+// Each row has a number under each title.
+type Table { titles: List<Text>, rows: List<Row> }
+
 // A table's line about where a head is after `steps` steps.
 type Row { side: Side, steps: Size, numbers: List<Text> }
 
@@ -36,8 +39,7 @@ pub fn describe_schedule<E>(job: Job, grid: Grid, route: [State], add: fn([u8]) 
     add("\nNeither head has to wait.\n")
   } else {
     add("\nWaiting points:\n")
-    rows = waits.map(wait => wait_row(grid, wait))
-    add_table(job, grid, ["Step", "X", "Y", "Stop at tick", "Go at tick"], rows, add)
+    add_table(job, grid, wait_table(grid, waits), add)
   }
 
   if grid.timing == :clock { return }
@@ -47,39 +49,49 @@ pub fn describe_schedule<E>(job: Job, grid: Grid, route: [State], add: fn([u8]) 
     add("\nNo interlocks are needed.\n")
   } else {
     add("\nInterlocks:\n")
-    rows = interlocks.map(interlock => interlock_row(grid, interlock))
-    add_table(job, grid, ["Step", "X", "Y", "Until step", "Its X", "Its Y"], rows, add)
+    add_table(job, grid, interlock_table(grid, interlocks), add)
   }
 }
 
-fn wait_row(grid: Grid, wait: Wait) -> Row {
-  at = grid.track(wait.side).stops[wait.steps].at
-  numbers: List<Text> = [
-    "{wait.steps}",
-    in_millimeters(at.x),
-    in_millimeters(at.y),
-    "{wait.from}",
-    "{wait.until}",
-  ]
-  Row { side: wait.side, steps: wait.steps, numbers }
+fn wait_table(grid: Grid, waits: [Wait]) -> Table {
+  Table {
+    titles: ["Step", "X", "Y", "Stop at tick", "Go at tick"],
+    rows: waits.map(wait => {
+      at = grid.track(wait.side).stops[wait.steps].at
+      numbers: List<Text> = [
+        "{wait.steps}",
+        in_millimeters(at.x),
+        in_millimeters(at.y),
+        "{wait.from}",
+        "{wait.until}",
+      ]
+      Row { side: wait.side, steps: wait.steps, numbers }
+    }),
+  }
 }
 
-fn interlock_row(grid: Grid, interlock: Interlock) -> Row {
-  at = grid.track(interlock.side).stops[interlock.steps].at
-  other_at = grid.track(interlock.side.other()).stops[interlock.until].at
-  numbers: List<Text> = [
-    "{interlock.steps}",
-    in_millimeters(at.x),
-    in_millimeters(at.y),
-    "{interlock.until}",
-    in_millimeters(other_at.x),
-    in_millimeters(other_at.y),
-  ]
-  Row { side: interlock.side, steps: interlock.steps, numbers }
+fn interlock_table(grid: Grid, interlocks: [Interlock]) -> Table {
+  Table {
+    titles: ["Step", "X", "Y", "Until step", "Its X", "Its Y"],
+    rows: interlocks.map(interlock => {
+      at = grid.track(interlock.side).stops[interlock.steps].at
+      other_at = grid.track(interlock.side.other()).stops[interlock.until].at
+      numbers: List<Text> = [
+        "{interlock.steps}",
+        in_millimeters(at.x),
+        in_millimeters(at.y),
+        "{interlock.until}",
+        in_millimeters(other_at.x),
+        in_millimeters(other_at.y),
+      ]
+      Row { side: interlock.side, steps: interlock.steps, numbers }
+    }),
+  }
 }
 
-// Each line has a head's name, the row's numbers under `titles`, and the place in the head's path.
-fn add_table<E>(job: Job, grid: Grid, titles: List<Text>, rows: [Row], add: fn([u8]) fails E) {
+// Each line has a head's name, the row's numbers, and the place in the head's path.
+fn add_table<E>(job: Job, grid: Grid, table: Table, add: fn([u8]) fails E) {
+  Table { titles, rows } = table
   numbers = unicode.format_table(
     [titles] + rows.map(row => row.numbers),
     titles.map(_ => unicode.Align.right),
