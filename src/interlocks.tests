@@ -13,7 +13,7 @@ fn plan_for(job: Job) -> (List<Pair>, List<Hold>)? {
   route = try quickest_route(chart, start)
   holds = list_interlocks(chart.grid, route)
     .map(each => Hold { head: Int(each.side), steps: each.steps, until: each.until })
-  (route.map(state => (Int(state.first), Int(state.second))), holds)
+  (samples.as_pairs(route), holds)
 }
 
 test "a head is held before a continuous move, for a conflict that comes late in it" {

@@ -91,9 +91,7 @@ test "the exit code, the report and both charts are all about the job that was r
         stdout: "{words}\n{samples.gathered(add => text_chart.draw(job, chart, route, add))}",
       }
 
-      var picture = List<u8>()
-      svg_chart.draw(job, chart, route, piece => picture.extend(piece))
-      expect read_file("out.svg") == picture.utf8_lossy()
+      expect read_file("out.svg") == samples.gathered(add => svg_chart.draw(job, chart, route, add))
     }
   )
 }

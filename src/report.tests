@@ -4,7 +4,7 @@ import ./machine { Hold, Machine }
 import ./model { Model, Place }
 import ./parser { parse_job }
 import ./route { quickest_route }
-import ./samples
+import ./samples { number }
 
 fn schedule_text(job: Job, grid: Grid, route: [State]) -> Text {
   samples.gathered(add => describe_schedule(job, grid, route, add))
@@ -138,7 +138,6 @@ fn rows_in(text: Str) -> List<List<Str>> {
   (text.cut_text("Where\n").1 else "").lines().map(line => line.words().list())
 }
 
-fn number(word: Str) -> Int { word.to_int() else panic("the cell holds a number") }
 fn counted(count: Int, noun: Str) -> Text { "{count} {noun}{if count == 1 { "" } else { "s" }}" }
 
 test "heads that follow the printed waits stay clear, and finish when the report says" {
@@ -218,7 +217,7 @@ test "heads that obey the printed interlocks are safe, and on time they keep the
     holds = rows_in(table else "").map(row => read_hold(model, row))
     expect holds.size == list_interlocks(chart.grid, route).size
     expect holds.is_empty() == (table is none)
-    expect machine.will_do(holds, route.map(state => (Int(state.first), Int(state.second))))
+    expect machine.will_do(holds, samples.as_pairs(route))
     _ = follow_printed_waits(model, rows_in(above))
     for hold in holds { row_counts[hold.head] += 1 }
   }

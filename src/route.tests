@@ -36,7 +36,7 @@ test "the route is legal in the model, and as quick as the model's search" {
       continue
     }
 
-    pairs = route.map(state => (Int(state.first), Int(state.second)))
+    pairs = samples.as_pairs(route)
     expect pairs[0] == (0, 0) and pairs.last() == model.goal() and least == pairs.size - 1
     expect every tick in 1..pairs.size { successors[pairs[tick - 1]].has(pairs[tick]) }
     if pairs.size - 1 > max(model.goal().0, model.goal().1) { with_waits += 1 }
@@ -97,7 +97,7 @@ test "no route that's as quick has fewer waits, and a tie goes to moving early" 
   for seed in 0..2000 {
     job = samples.random_job(seed, has_joins)
     route = route_for(job, timing) else continue
-    pairs = route.map(state => (Int(state.first), Int(state.second)))
+    pairs = samples.as_pairs(route)
     ticks = List.filled_by(pairs.size - 1, tick => movers(pairs[tick], pairs[tick + 1]))
     expect (list_waits(route).size, ticks) == model_best_rank(Model.new(job, timing))
   }

@@ -2,8 +2,9 @@
 import random
 import ./blocking { Conflict, blocking_moves }
 import ./geometry { Coordinate, Outline, Point }
-import ./grid { Grid }
+import ./grid { Grid, State }
 import ./job { Head, Job, Move }
+import ./model { Pair }
 
 // The paths cross in the middle, so one head has to let the other by.
 pub const crossing = """
@@ -157,6 +158,14 @@ pub fn gathered(fill: fn(fn([u8]))) -> Text {
   fill(piece => bytes.extend(piece))
   bytes.into_text() else panic("the output is UTF-8")
 }
+
+// A route in the model's terms.
+pub fn as_pairs(route: [State]) -> List<Pair> {
+  route.map(state => (Int(state.first), Int(state.second)))
+}
+
+// Reads a printed cell or label.
+pub fn number(word: Str) -> Int { word.to_int() else panic("{word} should be a number") }
 
 // All of a blocked grid's blocking moves, in one list.
 pub fn conflicts_in(grid: Grid) -> List<Conflict> {

@@ -5,16 +5,10 @@ import ./parser { parse_job }
 import ./route { quickest_route }
 import ./samples
 
-fn whole_picture(job: Job, chart: Chart, route: List<State>?) -> Text {
-  var picture = List<u8>()
-  draw(job, chart, route, piece => picture.extend(piece))
-  picture.into_text() else panic("a picture is UTF-8")
-}
-
 fn picture_of(text: Str) -> Text {
   job = parse_job(text)
   chart = Chart.new(Grid.new(job))
-  whole_picture(job, chart, quickest_route(chart, start))
+  samples.gathered(add => draw(job, chart, quickest_route(chart, start), add))
 }
 
 // Checks that each lost state is covered once, with its own mark. Returns the number of outlines.
@@ -153,7 +147,8 @@ test "each state has the color that the legend gives for its outlook" {
   for seed in 0..60 {
     job = samples.random_job(seed)
     (chart, model) = (Chart.new(Grid.new(job)), Model.new(job))
-    elements = elements_in(whole_picture(job, chart, quickest_route(chart, start)))
+    elements =
+      elements_in(samples.gathered(add => draw(job, chart, quickest_route(chart, start), add)))
     for first in 0..model.first.size {
       for second in 0..model.second.size {
         color = color_at(elements, middle_of(model, first, second))
@@ -172,7 +167,7 @@ test "the line passes through every state of the schedule, and has a dot where e
     job = samples.random_job(seed)
     (chart, model) = (Chart.new(Grid.new(job)), Model.new(job))
     route = quickest_route(chart, start)
-    elements = elements_in(whole_picture(job, chart, route))
+    elements = elements_in(samples.gathered(add => draw(job, chart, route, add)))
     line = elements.first_where(element => element.tag.starts_with("polyline"))
     expect (line is none) == (route is none)
     (some(states), some(polyline)) = (route, line) else continue
@@ -212,7 +207,7 @@ fn check_axis(labels: [Element], coordinate: Str, head: Head, places: [Place]) {
   pixels_per_step = 640.0 / F64(places.size)
   var labeled = List<Int>()
   for pair in labels.chunks(2) {
-    step = pair[0].text.to_int() else panic("a label begins with a number of steps")
+    step = samples.number(pair[0].text)
     move = places[step].move
     expect places.find_where(place => place.move == move) == step
     expect pair[1].text == if move == head.moves.size { "end" } else { "m{move + 1}" }
@@ -235,7 +230,7 @@ test "each axis names its head, and is labeled where that head's moves begin" {
   for seed in 0..200 {
     job = samples.random_job(seed)
     (chart, model) = (Chart.new(Grid.new(job)), Model.new(job))
-    elements = elements_in(whole_picture(job, chart, none))
+    elements = elements_in(samples.gathered(add => draw(job, chart, none, add)))
     across = elements.filter(element => element.attribute("text-anchor") == "middle")
     up = elements.filter(element => element.attribute("text-anchor") == "end")
     [title_across, title_up] = across.last_items(2) else panic("each axis has a title")

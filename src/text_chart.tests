@@ -2,7 +2,7 @@ import ./chart { Outlook }
 import ./grid { Grid, start }
 import ./parser { parse_job }
 import ./route { quickest_route }
-import ./samples
+import ./samples { number }
 
 fn drawing_of(text: Str) -> Text {
   job = parse_job(text)
@@ -105,8 +105,6 @@ fn read_chart(drawing: Str) -> Reading {
   expect labels.words().count() == (lines[axis].size - left).ceil_div(10)
   Reading { across, up, cells }
 }
-
-fn number(word: Str) -> Int { word.to_int() else panic("a label is a number") }
 
 table symbol_in_readme(outlook: Outlook) -> Str {
   :both_finish(_) => "."
