@@ -1,7 +1,7 @@
 // Jobs, and helpers, that several modules' tests use.
 import random
 import ./blocking { Conflict, blocking_moves }
-import ./geometry { Coordinate, Outline, Point }
+import ./geometry { Outline, Point }
 import ./grid { Grid, State }
 import ./job { Head, Job, Move }
 import ./model { Pair }
@@ -46,14 +46,84 @@ pub fn shuttle(from: Int, to: Int, trips: Int) -> Text {
   "head from_{from} size 100 100 start {from} 0\n{moves}move x to {to}\n"
 }
 
+// The least and the most that a random number may be.
+type Bounds = (Int, Int)
+
+// What a kind of random job is drawn from. Lengths are in micrometers.
+type Recipe {
+  clearance: Bounds,
+  moves: Bounds,
+  position: Bounds,
+  step: Bounds,
+  width: Bounds,
+  depth: Bounds,
+  turns_at_every_move: Bool = false,
+  has_labels: Bool = false,
+}
+
 // A job on a table so small that the heads are often in each other's way. The origin is in its
 // middle, so that half of the positions are negative.
 pub fn random_job(seed: Int, has_joins: Bool = false) -> Job {
+  recipe = Recipe {
+    clearance: (1, 4),
+    moves: (0, 5),
+    position: (-10, 9),
+    step: (1, 6),
+    width: (1, 4),
+    depth: (1, 4),
+    has_labels: true,
+  }
+
+  recipe.job(seed, has_joins)
+}
+
+// A random job of many moves and few steps, by small heads whose paths cross again and again.
+pub fn busy_job(seed: Int, has_joins: Bool = false) -> Job {
+  recipe = Recipe {
+    clearance: (1, 1),
+    moves: (2, 6),
+    position: (-5, 5),
+    step: (2, 4),
+    width: (1, 2),
+    depth: (1, 1),
+    turns_at_every_move: true,
+  }
+
+  recipe.job(seed, has_joins)
+}
+
+fn Recipe.job(self, seed: Int, has_joins: Bool) -> Job {
   var rng = random.new(u64(seed))
-  first = random_head("a", 2, edit rng)
-  second = random_head("b", 3 + 2 * first.moves.size, edit rng)
-  job = Job { clearance: 1 + rng.below(4), first, second }
+  first = @head("a", 2, edit rng)
+  second = @head("b", 3 + 2 * first.moves.size, edit rng)
+  job = Job { clearance: pick(@clearance, edit rng), first, second }
   if has_joins { with_joins(job, edit rng) } else { job }
+}
+
+// The line numbers are those of `job_text`.
+fn Recipe.head(self, name: Str, line_number: Int, edit rng: random.Rng) -> Head {
+  var moves = List<Move>()
+  for index in 0..pick(@moves, edit rng) {
+    axis = if @turns_at_every_move { index % 2 } else { rng.below(2) }
+    moves.push(Move {
+      axis: if axis == 0 { :x } else { :y },
+      target: pick(@position, edit rng),
+      step: pick(@step, edit rng),
+      motion: if rng.below(3) == 0 { :continuous } else { :ordinary },
+      label: if @has_labels and index % 2 == 1 { "seam {name}{index}" } else { "" },
+      line_number: line_number + 2 * (index + 1),
+    })
+  }
+
+  outline = Outline { width: pick(@width, edit rng), depth: pick(@depth, edit rng) }
+  start = Point { x: pick(@position, edit rng), y: pick(@position, edit rng) }
+  Head { name, outline, start, moves }
+}
+
+// A number that's fixed uses up none of the seed's.
+fn pick(bounds: Bounds, edit rng: random.Rng) -> Int {
+  (least, most) = bounds
+  if least == most { least } else { least + rng.below(most - least + 1) }
 }
 
 // Carries most continuous moves on into the next move, and most joined moves too.
@@ -67,52 +137,6 @@ fn join_some(edit moves: List<Move>, edit rng: random.Rng) {
   for index in 1..moves.size {
     if moves[index - 1].motion != :ordinary and rng.below(4) > 0 { moves[index].motion = :joined }
   }
-}
-
-// The line numbers are those of `job_text`.
-fn random_head(name: Str, line_number: Int, edit rng: random.Rng) -> Head {
-  var moves = List<Move>()
-  for index in 0..rng.below(6) {
-    moves.push(Move {
-      axis: if rng.below(2) == 0 { :x } else { :y },
-      target: random_coordinate(edit rng),
-      step: 1 + rng.below(6),
-      motion: if rng.below(3) == 0 { :continuous } else { :ordinary },
-      label: if index % 2 == 1 { "seam {name}{index}" } else { "" },
-      line_number: line_number + 2 * (index + 1),
-    })
-  }
-
-  outline = Outline { width: 1 + rng.below(4), depth: 1 + rng.below(4) }
-  start = Point { x: random_coordinate(edit rng), y: random_coordinate(edit rng) }
-  Head { name, outline, start, moves }
-}
-
-fn random_coordinate(edit rng: random.Rng) -> Coordinate { rng.below(20) - 10 }
-
-// A random job of many moves and few steps, by small heads whose paths cross again and again.
-pub fn busy_job(seed: Int, has_joins: Bool = false) -> Job {
-  var rng = random.new(u64(seed))
-  first = busy_head("a", 2, edit rng)
-  second = busy_head("b", 3 + 2 * first.moves.size, edit rng)
-  job = Job { clearance: 1, first, second }
-  if has_joins { with_joins(job, edit rng) } else { job }
-}
-
-fn busy_head(name: Str, line_number: Int, edit rng: random.Rng) -> Head {
-  var moves = List<Move>()
-  for index in 0..2 + rng.below(5) {
-    moves.push(Move {
-      axis: if index % 2 == 0 { :x } else { :y },
-      target: rng.below(11) - 5,
-      step: 2 + rng.below(3),
-      motion: if rng.below(3) == 0 { :continuous } else { :ordinary },
-      line_number: line_number + 2 * (index + 1),
-    })
-  }
-
-  outline = Outline { width: 1 + rng.below(2), depth: 1 }
-  Head { name, outline, start: Point { x: rng.below(11) - 5, y: rng.below(11) - 5 }, moves }
 }
 
 // The same job on a larger table. Its steps are as long as before, so there are more of them.
