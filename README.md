@@ -195,6 +195,6 @@ out of range would be caught at run time, and stop it with a panic.
   with long names and labels too, and slow/memory.sh measures the built program.
 
 The search is also compared with a slow, separate model on thousands of random jobs, with joined moves and
-without. test/run.sh runs the built program on large grids, test/many_moves.sh times it on paths of very
+without. test/large_grids.sh runs the built program on large grids, test/many_moves.sh times it on paths of very
 many moves, test/interlocks.sh times it on long continuous moves, test/strokes.sh times it on strokes with
 very many corners, and slow/largest.sh runs it on grids near the default memory limit.

@@ -18,12 +18,21 @@ check() {
 
 letters() { head -c "$1" /dev/zero | tr '\0' m; }
 
-# Takes a name, a start, and how often to go to each of the places that follow, such as x=100.
-cycle() {
-  echo "head $1 size 50 50 start $2 $3"
-  times=$4
-  shift 4
+# Takes a name and a start.
+head_line() { echo "head $1 size 50 50 start $2 $3"; }
+
+# Takes how often to go to each of the places that follow, such as x=100.
+laps() {
+  times=$1
+  shift
   seq "$times" | sed "s/.*/$(printf 'move %s\\n' "$@" | sed 's/=/ to /g')/"
+}
+
+# Takes a name and a start, and then its laps.
+cycle() {
+  head_line "$1" "$2" "$3"
+  shift 3
+  laps "$@"
 }
 
 # Takes a name, a line along x, a number of steps, and a number of labels and their length.
@@ -32,12 +41,9 @@ labeled() {
   seq "$4" | sed "s/.*/move y to $2 \"$(letters "$5")\"/"
 }
 
-lapping_router() { cycle router -100 0 1 x=0; cycle _ 0 0 500 x=100 y=100 x=0 y=0 | tail -n +2; }
-lapping_gluer() {
-  cycle gluer 0 -100 1 y=0
-  cycle _ 0 0 500 x=100 y=100 x=0 y=0 | tail -n +2
-  printf 'move x to 50\nmove y to 50\n'
-}
+square_laps() { laps 500 x=100 y=100 x=0 y=0; }
+lapping_router() { head_line router -100 0; laps 1 x=0; square_laps; }
+lapping_gluer() { head_line gluer 0 -100; laps 1 y=0; square_laps; laps 1 x=50 y=50; }
 check 1 lapping_router lapping_gluer
 
 # Half of all the pairs of moves block.

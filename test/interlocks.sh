@@ -3,20 +3,19 @@
 # empty folder. Each job takes a second or two, and would take many minutes if its time went by the
 # length of the continuous moves as well.
 set -eu
+. "$(dirname "$0")/helpers.sh"
+step=1
+seconds=60
+
+# Takes a name, a start, and the words of the head's one move.
+one_move() {
+  printf 'head %s size 10 10 start %s %s\n' "$1" "$2" "$3"
+  shift 3
+  echo "move $*"
+}
 
 # Takes the exit code, and then each head's start and its one move.
-check() {
-  printf 'clearance 10\nstep 1\n' > job
-  printf 'head %s size 10 10 start %s\nmove %s\n' a "$2" "$3" b "$4" "$5" >> job
-  code=0
-  timeout 60 "$PROGRAM" job --interlocks --svg chart.svg > out || code=$?
-  [ "$code" = "$1" ] || { echo "$*: expected exit code $1 within 60 s, not $code"; exit 1; }
-}
-
-expect_count() {
-  count=$(grep -c -- "$2" out || true)
-  [ "$count" = "$1" ] || { echo "expected '$2' $1 times, not $count: $(head -20 out)"; exit 1; }
-}
+check() { run_timed "$1" "one_move a $2 $3" "one_move b $4 $5" --interlocks; }
 
 # Side by side, at exactly the clearance.
 check 0 '0 0' 'x to 5000 continuous' '5000 20' 'x to 0 continuous'

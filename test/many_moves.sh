@@ -3,6 +3,9 @@
 # A job's time has to go by the size of its grid, whatever the heads do, and whichever is first.
 # Each of these takes a second or two, and would take minutes if it went by the moves as well.
 set -eu
+. "$(dirname "$0")/helpers.sh"
+step=10
+seconds=30
 
 # Clears a pocket in 60,000 moves, and parks in it.
 pocket() {
@@ -31,24 +34,16 @@ idle() {
   echo "move x to $2"
 }
 
-run_job() {
-  { printf 'clearance 10\nstep 10\n'; $2; $3; } > job
+# Takes the exit code, and the two heads.
+check() {
   for option in --interlocks ''; do
-    code=0
-    timeout 30 "$PROGRAM" job $option --svg chart.svg > out || code=$?
-    [ "$code" = "$1" ] ||
-      { echo "$2 and $3 $option: expected exit code $1 within 30 s, not $code"; exit 1; }
+    run_timed "$1" "$3" "$2" $option
+    run_timed "$1" "$2" "$3" $option
   done
 }
 
-# Takes the exit code, and the two heads.
-check() {
-  run_job "$1" "$3" "$2"
-  run_job "$1" "$2" "$3"
-}
-
 check 1 pocket 'pass 450 1000'
-[ "$(grep -c ' against gluer move 1 ' out)" = 60001 ]
+expect_count 60001 ' against gluer move 1 '
 check 1 pocket 'pass 450 10'
 check 0 pocket 'pass 950 1000'
 check 1 'shuttle 400 410 100000' 'pass 450 1000'

@@ -2,6 +2,9 @@
 # Runs the built program, $PROGRAM, on strokes of very many moves. It runs in an empty folder.
 # Each job takes a second or two, and would take minutes if its time went by the corners as well.
 set -eu
+. "$(dirname "$0")/helpers.sh"
+step=1
+seconds=30
 
 # One stroke of $3 moves, which climbs a staircase from x = $2, a step at a time.
 stairs() {
@@ -23,18 +26,11 @@ idle() {
   echo 'move y to 1000 joined'
 }
 
-run_job() {
-  { printf 'clearance 10\nstep 1\n'; $2; $3; } > job
-  code=0
-  timeout 30 "$PROGRAM" job $4 --svg chart.svg > out || code=$?
-  [ "$code" = "$1" ] || { echo "$*: expected exit code $1 within 30 s, not $code"; exit 1; }
-}
-
 # Takes the exit code, the two heads, and a line that's printed with interlocks.
 check() {
-  run_job "$1" "$2" "$3" ''
-  run_job "$1" "$3" "$2" --interlocks
-  run_job "$1" "$2" "$3" --interlocks
+  run_timed "$1" "$2" "$3"
+  run_timed "$1" "$3" "$2" --interlocks
+  run_timed "$1" "$2" "$3" --interlocks
   grep -q -- "$4" out || { echo "expected '$4', but got: $(head -20 out)"; exit 1; }
 }
 
