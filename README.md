@@ -1,13 +1,21 @@
 # Two Gantries, One Table
 
-`gantries` schedules the pauses that keep two machine heads apart as they follow fixed paths over one
-table. It prints the waiting points of the quickest schedule, or else the moves that block each other,
-and a chart of the states from which the heads can't finish.
+Two tool heads, such as a router and a glue gun, work on one table, and each follows its own fixed path.
+`gantries` is a command that works out where each head has to pause so that they never come too close, and
+the later one finishes as soon as it can. If no pauses would keep them apart, it names the moves that block
+each other.
 
-    stet build
-    tmp/main examples/panel.job --svg tmp/panel.svg
+It cuts each path into short *steps*, and counts time in *ticks*. In each tick, a head either takes its next
+step or waits. A *schedule* says where each head waits, and for how long. A *state* is a pair of counts,
+one for the steps that each head has taken, and the *grid* is all of the states.
 
-That prints the following, and then the chart. `--svg` also saves the chart as a picture.
+## Running it
+Build the program, and give it a job file. These commands run from the top of this project.
+
+    stet build -o tmp/gantries
+    tmp/gantries examples/panel.job
+
+That prints the following, and then a [chart](#the-chart) of the grid.
 
     Both heads finish in 52 ticks.
       router: 40 steps, 1 wait, done at tick 52
@@ -17,18 +25,19 @@ That prints the following, and then the chart. `--svg` also saves the chart as a
     Head    Step    X    Y  Stop at tick  Go at tick  Where
     router     8  300  400             8          20  during move 2 (line 7)
 
-Paths that cross many times can give a very long list of blocking moves. It can grow with the square of the
-laps, and name moves that need no change.
+So the router stops after its eighth step, at (300, 400), and waits there from tick 8 until tick 20.
 
-The exit code is 0 for a schedule, 1 if there's none, 2 for a bad job or option, and 3 if output was
-lost. Pass `-` to read the job from standard input.
+| Argument | What it does |
+|-|-|
+| `JOB` | It names the job file. Pass `-` to read the job from standard input. |
+| `--interlocks` | It schedules for heads that may run late, as described under [Interlocks](#interlocks). |
+| `--svg FILE` | It also [saves the chart as a picture](#saving-a-picture). |
+| `--max-memory MB` | It sets the [memory limit](#the-memory-limit), which is otherwise 4,000 MB. |
 
-`--svg` replaces a file only if it's empty or begins with `<svg`. For any other file, or one that can't be
-read, the run is refused with exit code 2. If the file comes to hold something else during the run, it's
-left alone, and the exit code is 3. Standard streams such as `/dev/stdout`, pipes and devices are just
-written to.
+The exit code is 0 for a schedule, 1 if there's none, 2 for a bad job or option, and 3 if output was lost.
 
 ## The job file
+A job gives the clearance between the heads, and each head's size and moves. This is examples/panel.job.
 
     # A router and a glue gun work on the same panel. Lengths are in millimeters.
     clearance 30
@@ -54,10 +63,10 @@ written to.
 
 | Line | Meaning |
 |-|-|
-| `clearance LENGTH` | The least distance between the heads, in a straight line from edge to edge. |
-| `head NAME size WIDTH DEPTH start X Y` | Begins one of the two heads. Positions are of its center. |
-| `move x\|y to POSITION [continuous\|joined] ["LABEL"]` | A head may wait before or after a continuous move, but not during it. A joined move carries on from the one before, with no pause. |
-| `step LENGTH` | The farthest that a head goes in one tick. Above the heads it sets this for both. Under a head, it sets it for that head's later moves. |
+| `clearance LENGTH` | It sets the least distance between the heads, in a straight line from edge to edge. |
+| `head NAME size WIDTH DEPTH start X Y` | It begins one of the two heads. Positions are of its center. |
+| `move x\|y to POSITION [continuous\|joined] ["LABEL"]` | It moves the head along one axis. A head may wait before or after a continuous move, but not during it. A joined move carries on from the one before, with no pause. |
+| `step LENGTH` | It sets the farthest that a head goes in one tick. Above the heads it sets this for both. Under a head, it sets it for that head's later moves. |
 
 Numbers are millimeters, with up to three decimal places, and at most 100 m. Sizes, steps and the
 clearance have to be above zero. A `#` starts a comment. Lines end with LF or CR LF, and any other kind
@@ -94,9 +103,20 @@ the list has it waiting. A head that has finished stays where it is, and is stil
 The schedule may pass at exactly the clearance, so a head has to be neither early nor late. Add the
 machine's timing and position error to the clearance, or use interlocks.
 
+Only the two heads are obstacles. If the beam that carries one can't pass the other's, give the heads the
+depth of their beams.
+
+## When there's no schedule
+The report then lists the *blocking moves*. These are pairs of moves, one of each head, in which the heads
+would come too close, and which together leave no way through. A pair may also name a head that's parked.
+
+Paths that cross many times can give a very long list. It can grow with the square of the laps, and name
+moves that need no change.
+
 ## Interlocks
-Real heads run late. `--interlocks` gives holds that keep them apart whatever their speeds, even if one
-stalls within a step or a stroke. For the job above, it adds this after the waiting points.
+Real heads run late. An *interlock* holds one head at a place until the other has got far enough.
+`--interlocks` lists the ones that keep the heads apart whatever their speeds, even if one stalls within a
+step or a stroke. For examples/panel.job, it adds this after the waiting points.
 
     Interlocks:
     Head    Step    X    Y  Until step  Its X  Its Y  Where
@@ -122,7 +142,7 @@ by that rule too. So the schedule may be slower, as this one is by a tick, and a
 may have none.
 
 ## The chart
-The first head's steps go across, and the second's go up.
+The chart has a mark for each state. The first head's steps go across, and the second's go up.
 
 | Mark | The state |
 |-|-|
@@ -130,22 +150,38 @@ The first head's steps go across, and the second's go up.
 | `#` | The heads are too close. |
 | `X` | They're clear, but deadlocked: neither can finish with the other somewhere that it may stop. |
 | `+` | One head can finish like that, but both can't. |
-| `o`, `W` | The schedule, and where a wait begins. |
+| `o`, `W` | The schedule passes through it, or a wait begins there. |
 
 So a state may be marked `X` even though one head can reach its end, or is there already. That's when the
 other would then be partway through a stroke, which it can neither pause nor safely complete.
 
-A large chart is shrunk to fit the terminal, and the picture has every state. Paths of 10,000 steps each
-take about 6 seconds and 800 MB. A job that may need more than 4,000 MB is refused, unless you raise
-`--max-memory MB`. With `--interlocks`, it takes about half as long again, and the
-limit also counts the longest table that the job could need. A job that isn't refused stays within the
-limit, however long its report. That leaves out the program's own code, which is under 1 MB, and reading a
-huge job file may take more.
+A large chart is shrunk to fit the terminal.
+
+## Saving a picture
+This saves the chart as a picture too, which has every state however large the grid is.
+
+    tmp/gantries examples/panel.job --svg tmp/panel.svg
+
+`--svg` replaces a file only if it's empty or begins with `<svg`. For any other file, or one that can't be
+read, the run is refused with exit code 2. If the file comes to hold something else during the run, it's
+left alone, and the exit code is 3. Standard streams such as `/dev/stdout`, pipes and devices are just
+written to.
+
+## The memory limit
+Time and memory go by the size of the grid. Paths of 10,000 steps each take about 6 seconds and 800 MB, and
+about half as long again with `--interlocks`.
+
+A job that may need more than 4,000 MB is refused, unless you raise `--max-memory MB`. The need is estimated
+from the numbers of states, steps and moves, and the lengths of the names and labels. With `--interlocks`,
+it also counts the longest table that the job could need.
+
+A job that isn't refused stays within the limit, however long its report. That leaves out the program's own
+code and stack, which take under 1 MB, and reading a huge job file may take more.
 
 ## What's proved
-These hold on every run that gives an answer. The proofs begin with the job as it was read, and end before
-the answer is put into words or drawn. They know only the two heads' rectangles, and nothing of the beams
-that carry them or of anything else on the table.
+Stet's prover has shown that these hold on every run that gives an answer. The proofs begin with the job
+as it was read, and end before the answer is put into words or drawn. They know only the two heads'
+rectangles, and nothing of the beams that carry them or of anything else on the table.
 
 For heads that keep to one clock, and move at a steady speed within a step:
 - The heads keep the job's clearance at every instant of the schedule, between steps too.
@@ -181,20 +217,31 @@ It isn't proved that a run gives an answer: it could run out of memory, and an i
 out of range would be caught at run time, and stop it with a panic.
 
 ## What's only tested
-- Reading the job, and refusing a joined move that follows no stroke or a `step` between the heads. Random
-  jobs are written out and read back.
-- The words of the report. Tests run the heads from the printed tables alone, and check each of their cells,
-  and the name of each blocking move.
-- Drawing the chart, in the terminal and as a picture. Tests read both back by their labels and their marks.
-- That no schedule as quick has fewer waits, and which one is chosen if there's still a tie.
-- That the interlocks are the fewest, stand as late as they can, ask for no more than they need, and are
+Tests check the following on many inputs, but nothing proves it.
+- The job is read as it was written, and a joined move that follows no stroke or a `step` between the heads
+  is refused. Random jobs are written out and read back.
+- The report's words match the answer. Tests run the heads from the printed tables alone, and check each of
+  their cells, and the name of each blocking move.
+- The chart is drawn rightly, in the terminal and as a picture. Tests read both back by their labels and
+  their marks.
+- No schedule as quick has fewer waits, and any tie that's left is broken as NOTES.md says.
+- The interlocks are the fewest, stand as late as they can, ask for no more than they need, and are
   listed in order. Tests try the other sets on small jobs, on a model machine that runs at any speed.
-- Refusing a bad option, a grid that's too large, or an `--svg` that would replace anything but a picture,
-  and reporting lost output. test/svg.sh tries real links, streams and pipes.
-- That a job which isn't refused stays within `--max-memory`. Tests grow jobs of several shapes under a cap,
+- A bad option, a grid that's too large and an `--svg` that would replace anything but a picture are
+  refused, and lost output is reported. test/svg.sh tries real links, streams and pipes.
+- A job that isn't refused stays within `--max-memory`. Tests grow jobs of several shapes under a cap,
   with long names and labels too, and slow/memory.sh measures the built program.
 
 The search is also compared with a slow, separate model on thousands of random jobs, with joined moves and
-without. test/large_grids.sh runs the built program on large grids, test/many_moves.sh times it on paths of very
-many moves, test/interlocks.sh times it on long continuous moves, test/strokes.sh times it on strokes with
-very many corners, and slow/largest.sh runs it on grids near the default memory limit.
+without.
+
+## Checking a change
+These two commands check the proofs, and run the tests and the scripts in test/.
+
+    stet prove --thorough
+    stet test --thorough --scripts
+
+A module's tests are beside it in src/, and src/golden has jobs with their whole reports, by subject.
+The scripts in test/ run the built program on large grids, long moves, very many moves and corners, and real
+files and pipes. Those in slow/ try the largest grids and measure memory, and are run by hand in an empty
+folder, with the built program's path in `PROGRAM`. NOTES.md has the rules that a change has to keep.
