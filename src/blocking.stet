@@ -112,7 +112,6 @@ pub fn blocking_moves(grid: Grid) -> Blame {
   claim every conflict: Conflict {
     if is_blamed(grid, result, conflict) { can_meet(grid, conflict) }
   } by {
-    only_real_conflicts_matter(grid, blamed_pairs(grid, result), conflict)
     real_conflicts_meet(grid, conflict)
   }
 
@@ -127,24 +126,29 @@ pub fn blocking_moves(grid: Grid) -> Blame {
   spec var standing = all_pairs(grid)
   while right > 0 {
     decreases right
+
+    // The columns from `right` on are whole moves.
     invariant is_boundary(grid.first, right) and has_start_side(grid, regions)
+
+    // Each of their states is known to be on the goal's side or not.
     invariant is_settled(grid, regions, :only(standing), right, right, 0)
+
+    // Each of their pairs has been lifted, or is blamed because it's needed.
     invariant is_blamed_so_far(grid, blamed_pairs(grid, blame), standing, right, right, 0)
-    invariant is_blame_for(grid, blame)
 
     left = start_of_move(grid.first, right - 1)
     var top = grid.second.stops.size
     while top > 0 {
       decreases top
+
+      // The same goes for this move's columns, from `top` up.
       invariant is_boundary(grid.second, top) and has_start_side(grid, regions)
       invariant is_settled(grid, regions, :only(standing), left, right, top)
       invariant is_blamed_so_far(grid, blamed_pairs(grid, blame), standing, left, right, top)
-      invariant is_blame_for(grid, blame)
 
       block = Block { left, right, bottom: start_of_move(grid.second, top - 1), top }
       corner = State { first: left, second: block.bottom }
       spec conflict = pair_at(grid, corner)
-      prove is_block_of(grid, block, conflict)
       if try_lifting(grid, block, edit regions, proof_only(standing)) {
         proof lifted_one_more(grid, blamed_pairs(grid, blame), standing, block, conflict)
         spec standing = standing.without(conflict)

@@ -33,12 +33,6 @@ spec fn has_room(grid: Grid, blame: Blame) -> Bool {
   every stop in grid.first.stops { stop.move < blame.marks.size }
 }
 
-spec fn is_blame_for(grid: Grid, blame: Blame) -> Bool {
-  has_room(grid, blame) and every conflict: Conflict {
-    if is_blamed(grid, blame, conflict) { all_pairs(grid).has(conflict) }
-  }
-}
-
 // Whether no move has stops both below `n` and from `n` up.
 spec fn is_boundary(track: Track, n: Int) -> Bool {
   n == 0

@@ -266,6 +266,7 @@ proof fn one_head_may_go(
   if route[tick + 1].first > state.first {
     leaver_is_free(grid, route, interlocks, :first, tick, state)
   } else if route[tick + 1].second > state.second {
+    // The same goes for the second head.
     leaver_is_free(grid, route, interlocks, :second, tick, state)
   } else {
     one_head_may_go(grid, route, interlocks, tick + 1, state)
